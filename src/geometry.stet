@@ -1,0 +1,82 @@
+// Points, strokes and the boxes around them. As in SVG, x grows to the right and y grows downward.
+import vectors
+
+pub type Point = vectors.Vec2<F64>
+
+pub fn point(x: F64, y: F64) -> Point { vectors.vec2(x, y) }
+
+pub fn distance(a: Point, b: Point) -> F64 { (a - b).length() }
+
+// Returns the point at this angle on the circle of radius 1.
+pub fn direction(radians: F64) -> Point { point(radians.cos(), radians.sin()) }
+
+// A line that's drawn without lifting the pen. A dot has the same point twice.
+pub data Stroke { points: List<Point> } where points.size >= 2
+
+pub fn Stroke.start(self) -> Point { @points[0] }
+
+pub fn Stroke.end(self) -> Point { @points[@points.size - 1] }
+
+// Returns how far along the stroke each of its points is.
+pub fn Stroke.distances(self) -> List<F64> {
+  var distances: List<F64> = [0.0]
+  for i in 1..@points.size {
+    distances.push(distances[i - 1] + distance(@points[i - 1], @points[i]))
+  }
+
+  distances
+}
+
+pub fn Stroke.length(self) -> F64 { @distances()[@points.size - 1] }
+
+pub fn Stroke.bounds(self) -> Bounds {
+  var bounds = Bounds.around(@start())
+  for p in @points { bounds = bounds.union(Bounds.around(p)) }
+  bounds
+}
+
+pub data Bounds { low: Point, high: Point }
+
+pub fn Bounds.around(center: Point, radius: F64 = 0.0) -> Bounds {
+  Bounds { low: center - point(radius, radius), high: center + point(radius, radius) }
+}
+
+pub fn Bounds.union(self, other: Bounds) -> Bounds {
+  Bounds { low: @low.min(other.low), high: @high.max(other.high) }
+}
+
+pub fn Bounds.extent(self) -> Point { @high - @low }
+
+// This is 0 for a point inside the box.
+pub fn Bounds.distance_to(self, p: Point) -> F64 { distance(p, p.max(@low).min(@high)) }
+
+// The length of a picture's longer side, in pixels, once it has been scaled.
+pub const picture_size = 600.0
+
+pub table Unusable | message: Str {
+  no_strokes       | "the picture has no strokes"
+  too_large        | "the picture's coordinates are too large to work with"
+}
+
+// Centers a picture on the origin, and scales it to `picture_size`. Every later step works in these
+// pixels, so none of them meets a number that's huge or not finite.
+pub fn scale_to_picture(strokes: [Stroke]) -> List<Stroke> {
+  claim if succeeds { result.size == strokes.size and result.size > 0 }
+
+  first = strokes.first() else fail Unusable.no_strokes
+  if not strokes.all(stroke => stroke.points.all(p => p.is_finite())) { fail Unusable.too_large }
+
+  var bounds = first.bounds()
+  for stroke in strokes { bounds = bounds.union(stroke.bounds()) }
+
+  extent = bounds.extent()
+  if not extent.is_finite() { fail Unusable.too_large }
+
+  side = extent.max_abs_component()
+  strokes.map(stroke => Stroke {
+    points: stroke.points.map(p => {
+      offset = p - bounds.low - extent / 2.0
+      if side == 0.0 { offset } else { offset / side * picture_size }
+    }),
+  })
+}
