@@ -1,0 +1,36 @@
+import ./sketches { Sketch, stroke }
+
+// Lists a stroke's straight pieces, in a form that's the same however the stroke is walked.
+fn pieces(line: Stroke) -> List<Text> {
+  var found = List<Text>()
+  for i in 1..line.points.size {
+    (a, b) = ("{line.points[i - 1]}", "{line.points[i]}")
+    if a != b {
+      found.push(if a < b { a + b } else { b + a })
+    }
+  }
+
+  if found.is_empty() { found.push("a dot at {line.start()}") }
+  found.sorted()
+}
+
+test "the tour has every piece of every stroke once, and no others" (sketch: Sketch) {
+  strokes = sketch.strokes()
+  expect join(strokes).map(pieces).sorted() == strokes.map(pieces).sorted()
+}
+
+expect join([]) == []
+
+test "a lone line hops back to its start" {
+  expect hop_length(join([stroke([(0, 0), (3, 4)])])) == 5.0
+}
+
+test "a line is drawn backward if that shortens the hops" {
+  expect join([stroke([(0, 0), (100, 0)]), stroke([(0, 1), (100, 1)])])
+    == [stroke([(0, 0), (100, 0)]), stroke([(100, 1), (0, 1)])]
+}
+
+test "a loop is entered at its nearest point" {
+  square = stroke([(0, 0), (10, 0), (10, 10), (0, 10), (0, 0)])
+  expect hop_length(join([stroke([(11, 10), (11, 10)]), square])) == 2.0
+}
