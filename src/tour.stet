@@ -5,6 +5,10 @@ import ./geometry { Bounds, Point, Stroke, distance }
 // Ends that are this close, in pixels, differ only by rounding.
 const loop_gap = 1e-6
 
+// A change to the tour has to save this many pixels, or rounding could keep the search going
+// forever.
+const least_saving = 0.01
+
 // A line can be drawn from either end, and a loop from any of its points.
 pub type Way = forward | backward | around(Size)
 
@@ -33,6 +37,12 @@ pub fn plan(strokes: [Stroke]) -> List<Visit> {
 
     best = cheapest_insertion(visits, strokes, next)
     visits.insert(best.position, best.visit)
+  }
+
+  loop {
+    has_reversed = reverse_stretches(edit visits)
+    has_moved = move_strokes(edit visits, strokes)
+    if not has_reversed and not has_moved { break }
   }
 
   visits
@@ -118,4 +128,75 @@ fn cheapest_insertion(visits: [Visit], strokes: [Stroke], stroke: Size) -> Inser
   }
 
   best
+}
+
+// Takes each stroke out of the tour, and puts it back wherever and however it costs least. Returns
+// whether that changed anything.
+fn move_strokes(edit visits: List<Visit>, strokes: [Stroke]) -> Bool {
+  claim every stroke: Int {
+    times_visited(visits, stroke) == times_visited(old visits, stroke)
+  }
+
+  claim visits.size == old visits.size
+
+  if visits.size < 2 { return false }
+
+  var has_changed = false
+  for position in 0..visits.size {
+    visit = visits.remove(position)
+    best = cheapest_insertion(visits, strokes, visit.stroke)
+    if best.detour < gap_before(visits, position).detour(visit) - least_saving {
+      visits.insert(best.position, best.visit)
+      has_changed = true
+    } else {
+      visits.insert(position, visit)
+    }
+  }
+
+  has_changed
+}
+
+// Walks a stretch of the tour backward wherever that shortens the hops at its two ends, which is
+// known as 2-opt. Returns whether that changed anything.
+fn reverse_stretches(edit visits: List<Visit>) -> Bool {
+  claim every stroke: Int {
+    times_visited(visits, stroke) == times_visited(old visits, stroke)
+  }
+
+  claim visits.size == old visits.size
+
+  var has_changed = false
+  for first in 1..visits.size {
+    for last in first..visits.size {
+      (into, out) = (gap_before(visits, first), gap_before(visits, last + 1))
+      now = distance(into.from, into.to) + distance(out.from, out.to)
+      if distance(into.from, out.from) + distance(into.to, out.to) < now - least_saving {
+        reverse_stretch(edit visits, first, last + 1)
+        has_changed = true
+      }
+    }
+  }
+
+  has_changed
+}
+
+fn reverse_stretch(edit visits: List<Visit>, from: Size, to: Size) {
+  claim every stroke: Int {
+    times_visited(visits, stroke) == times_visited(old visits, stroke)
+  }
+
+  claim visits.size == old visits.size
+
+  for i in 0..(to - from) / 2 { visits.swap(from + i, to - 1 - i) }
+  for i in from..to { visits[i] = visits[i].turned_around() }
+}
+
+fn Visit.turned_around(self) -> Visit {
+  way: Way = match @way {
+    :forward => :backward
+    :backward => :forward
+    :around(entry) => :around(entry)
+  }
+
+  Visit { stroke: @stroke, way, start: @end, end: @start }
 }

@@ -1,3 +1,4 @@
+import random
 import ./sketches { Sketch, stroke }
 
 // Lists a stroke's straight pieces, in a form that's the same however the stroke is walked.
@@ -33,4 +34,32 @@ test "a line is drawn backward if that shortens the hops" {
 test "a loop is entered at its nearest point" {
   square = stroke([(0, 0), (10, 0), (10, 10), (0, 10), (0, 0)])
   expect hop_length(join([stroke([(11, 10), (11, 10)]), square])) == 2.0
+}
+
+test "two loops are joined at their nearest corners" {
+  small = stroke([(0, 0), (10, 0), (10, 10), (0, 10), (0, 0)])
+  large = stroke([(50, 50), (13, 50), (13, 14), (50, 14), (50, 50)])
+  expect hop_length(join([small, large])) == 10.0
+}
+
+test "the planned hops are the ones that the pen makes" (sketch: Sketch) {
+  strokes = sketch.strokes()
+  tour = join(strokes)
+  for i, visit in plan(strokes) {
+    expect (tour[i].start(), tour[i].end()) == (visit.start, visit.end)
+  }
+}
+
+test "the shuffled dashes of a square are toured around it" (seed: u8) {
+  var rng = random.new(seed), dashes = List<Stroke>()
+  for from in 0..100 by 10 {
+    to = from + 9
+    dashes.push(stroke([(from, 0), (to, 0)]))
+    dashes.push(stroke([(100, to), (100, from)]))
+    dashes.push(stroke([(100 - from, 100), (100 - to, 100)]))
+    dashes.push(stroke([(0, 100 - to), (0, 100 - from)]))
+  }
+
+  rng.shuffle(edit dashes)
+  expect hop_length(join(dashes)) == 40.0
 }
