@@ -29,6 +29,25 @@ pub fn Stroke.distances(self) -> List<F64> {
 
 pub fn Stroke.length(self) -> F64 { @distances()[@points.size - 1] }
 
+// Returns the points that are these distances along the stroke, which have to be in rising order.
+pub fn Stroke.points_at(self, wanted: [F64]) -> List<Point> {
+  claim result.size == wanted.size
+
+  distances = @distances()
+  var found = List<Point>(), next = 1
+  for along in wanted {
+    while next < @points.size and distances[next] <= along { next += 1 }
+    if next == @points.size {
+      found.push(@end())
+    } else {
+      fraction = (along - distances[next - 1]) / (distances[next] - distances[next - 1])
+      found.push(@points[next - 1].mix(@points[next], fraction))
+    }
+  }
+
+  found
+}
+
 pub fn Stroke.bounds(self) -> Bounds {
   var bounds = Bounds.around(@start())
   for p in @points { bounds = bounds.union(Bounds.around(p)) }

@@ -30,3 +30,8 @@ test "a picture that can't be scaled is refused" {
   far = point(each(1e308, F64.infinity(), F64.nan()), 0.0)
   expect scale_to_picture([Stroke { points: [point(-1e308, 0.0), far] }]) fails :too_large
 }
+
+test "points are found by their distance along a stroke" {
+  expect stroke([(0, 0), (4, 0), (4, 0), (4, 4)]).points_at([0.0, 1.0, 4.0, 6.0, 8.0])
+    == stroke([(0, 0), (1, 0), (4, 0), (4, 2), (4, 4)]).points
+}

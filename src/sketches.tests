@@ -23,3 +23,17 @@ pub fn Sketch.strokes(self) -> List<Stroke> {
 }
 
 pub fn is_near(a: Point, b: Point) -> Bool { distance(a, b) <= 1e-9 }
+
+// Returns the distance from a point to the nearest place on a stroke.
+pub fn distance_from(line: Stroke, p: Point) -> F64 {
+  var nearest = distance(line.start(), p)
+  for i in 1..line.points.size {
+    (a, b) = (line.points[i - 1], line.points[i])
+    if a == b { continue }
+
+    fraction = ((p - a).dot(b - a) / (b - a).length_squared()).clamp(0.0, 1.0)
+    nearest = min(nearest, distance(a + (b - a) * fraction, p))
+  }
+
+  nearest
+}

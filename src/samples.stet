@@ -1,0 +1,86 @@
+// Says where the pen should be at evenly spaced moments of one loop, and when it's on the paper.
+import ./geometry { Point, Stroke }
+
+// The pen moves at most this many pixels from one sample to the next.
+const longest_step = 2.0
+
+// The pen is down from the sample `first` to the sample `last`, and includes both.
+pub data Run { first: Size, last: Size }
+
+// There's a run for each stroke. The number of points is a power of two.
+pub data Samples { points: List<Point>, runs: List<Run> }
+
+pub fn sample(tour: [Stroke]) -> Samples {
+  require tour.size > 0
+
+  // The pen is down once for each stroke, over that stroke's samples and none of a hop's.
+  claim result.runs.size == tour.size
+  claim every i in 0..tour.size { is_run_of(result.points, result.runs[i], tour[i]) }
+
+  // It's lifted between one stroke and the next.
+  claim every i in 1..tour.size { result.runs[i - 1].last < result.runs[i].first }
+
+  var needs = List<Int>()
+  for i, stroke in tour {
+    needs.push(steps_needed(stroke))
+    needs.push(steps_needed(hop_after(tour, i)))
+  }
+
+  steps = stretch_to_power_of_two(needs)
+  var points = List<Point>(), runs = List<Run>()
+  for i, stroke in tour {
+    invariant runs.size == i
+    invariant every done in 0..i { is_run_of(points, runs[done], tour[done]) }
+    invariant every done in 1..i { runs[done - 1].last < runs[done].first }
+
+    first = points.size
+    points.append(spread(stroke, steps[2 * i]))
+    runs.push(Run { first, last: points.size })
+    points.append(spread(hop_after(tour, i), steps[2 * i + 1]))
+  }
+
+  Samples { points, runs }
+}
+
+spec fn is_run_of(points: [Point], run: Run, stroke: Stroke) -> Bool {
+  run.first < run.last < points.size
+    and identical(points[run.first], stroke.start())
+    and identical(points[run.last], stroke.end())
+}
+
+fn hop_after(tour: [Stroke], i: Size) -> Stroke {
+  Stroke { points: [tour[i].end(), tour[(i + 1) % tour.size].start()] }
+}
+
+// Each stroke and hop takes whole steps, so even the shortest stroke has a sample at each end.
+fn steps_needed(line: Stroke) -> Int {
+  max((line.length() / longest_step).ceil().to_int() else panic("a length is finite"), 1)
+}
+
+// Scales the counts up alike, so that their total suits the fast Fourier transform.
+fn stretch_to_power_of_two(needs: [Int]) -> List<Int> {
+  needed = needs.sum()
+  var total = 1
+  while total < needed { total *= 2 }
+
+  var steps = List<Int>(), carry = 0
+  for need in needs {
+    due = need * total + carry
+    steps.push(due / needed)
+    carry = due % needed
+  }
+
+  steps
+}
+
+// Returns where the pen is at the start of each step along a line.
+fn spread(line: Stroke, steps: Int) -> List<Point> {
+  require steps >= 1
+
+  claim result.size == steps and identical(result[0], line.start())
+
+  length = line.length()
+  var points: List<Point> = [line.start()]
+  points.append(line.points_at(List.filled_by(steps - 1, i => length * F64(i + 1) / F64(steps))))
+  points
+}
