@@ -1,0 +1,186 @@
+// Writes the looping SVG. It's animated by SMIL and has no script, so it also plays in an <img>.
+//
+// It's built as Text, because Html allows no values in an animation's attributes. Only numbers and
+// fixed words go into it, so there's nothing to escape.
+import math { tau }
+import ./chain { Chain, Circle, Fit }
+import ./geometry { Bounds, Point, Stroke, direction, point }
+import ./samples { Run }
+
+const paper_color = "#101a2e"
+const ink_color = "#ffc857"
+const rim_color = "#62c6f2"
+const arm_color = "#e6f1fb"
+const pen_color = "#ff5d73"
+
+const margin = 24.0
+const ink_places = 3
+const time_places = 8
+
+// Each circle that's shown needs a level of nesting, and many XML readers stop at 256. The circles
+// after these still turn and carry the pen, but have no rim or arm.
+const most_circles_shown = 200
+
+pub data Style { loop_time: Duration }
+
+pub fn render(fit: Fit, runs: [Run], style: Style) -> Text {
+  timing = "dur='{number(style.loop_time.float_seconds(), 6)}s' repeatCount='indefinite'"
+  frame = stage(fit)
+  (width, height) = (frame.extent().x, frame.extent().y)
+  """
+    <svg xmlns='http://www.w3.org/2000/svg' viewBox='{pair(frame.low)} {width},{height}' fill='none' stroke-linecap='round' stroke-linejoin='round'>
+    <title>A drawing by {fit.chain.circles.size.with_noun("circle", "circles")}</title>
+    <defs>
+    {drawing(ink(fit.trace, runs), runs, fit.trace.size, timing)}
+    {wheels(fit.chain, timing)}
+    </defs>
+    <rect x='{frame.low.x}' y='{frame.low.y}' width='{width}' height='{height}' fill='{paper_color}'/>
+    <use href='#drawing' stroke-width='3.5'/>
+    <use href='#wheels' stroke-width='1.2'/>
+    </svg>
+
+    """
+}
+
+// Returns the parts of the trace where the pen is down.
+fn ink(trace: [Point], runs: [Run]) -> List<Stroke> {
+  // There's one line for each run, with that run's samples and no others.
+  claim result.size == runs.size
+  claim every i, run in runs {
+    identical(result[i].points[..], trace[run.first..run.last + 1])
+  }
+
+  runs.map(run => Stroke { points: trace[run.first..run.last + 1] })
+}
+
+// The last loop's ink fades to a faint guide as the next begins, so nothing jumps at the seam.
+fn drawing(lines: [Stroke], runs: [Run], sample_count: Size, timing: Str) -> Text {
+  var paths = List<Text>(), reveals = List<Text>()
+  for i, line in lines {
+    paths.push("<path id='stroke{i}' d='M{line.points.map(pair).join(" ")}'/>")
+    reveals.push(follow_pen(i, line, runs[i], sample_count, timing))
+  }
+
+  """
+    <g id='drawing' stroke='{ink_color}'>
+    <g opacity='0.16'>
+    <animate attributeName='opacity' values='1;1;0.16;0.16' keyTimes='0;0.05;0.15;1' {timing}/>
+    {paths.join("\n")}
+    </g>
+    {reveals.join("\n")}
+    </g>
+    """
+}
+
+// Shows a line as far as the pen has come, by sliding one long dash along it. It's hidden until the
+// pen lands, since even an empty dash would show its round cap.
+fn follow_pen(id: Size, line: Stroke, run: Run, sample_count: Size, timing: Str) -> Text {
+  dash = line.length().ceil() + 1.0
+  var times: List<Text> = ["0"], offsets: List<Text> = ["{dash}"]
+  for i, drawn in line.distances() {
+    times.push(number(F64(run.first + i) / F64(sample_count), time_places))
+    offsets.push(number(dash - drawn, ink_places))
+  }
+
+  times.push("1")
+  offsets.push("0")
+
+  landing = "<animate attributeName='visibility' calcMode='discrete' values='hidden;visible' keyTimes='0;{times[1]}' {timing}/>"
+  """
+    <use href='#stroke{id}' stroke-dasharray='{dash}'>
+    {landing}
+    <animate attributeName='stroke-dashoffset' values='{offsets.join(";")}' keyTimes='{times.join(";")}' {timing}/>
+    </use>
+    """
+}
+
+// How a circle turns against the one that it rides on. Before any turning, all the arms lie along
+// the x axis, and this circle's center is at `hub`.
+data Joint { hub: F64, degrees: F64, turns: Int }
+
+fn joints(circles: [Circle]) -> List<Joint> {
+  // The joints up to a circle add up to that circle's whole number of turns.
+  claim result.size == circles.size
+  claim every i, circle in circles { result[..i + 1].sum(joint => joint.turns) == circle.turns }
+
+  var found = List<Joint>(), hub = 0.0, below = Circle { turns: 0, radius: 0.0, degrees: 0.0 }
+  for circle in circles {
+    hub += below.radius
+    found.push(Joint {
+      hub,
+      degrees: circle.degrees - below.degrees,
+      turns: circle.turns - below.turns,
+    })
+
+    below = circle
+  }
+
+  found
+}
+
+fn Joint.rotation_after(self, turns: Int) -> Text {
+  "{number(@degrees + 360.0 * F64(turns), chain.places)} {number(@hub, chain.places)} 0"
+}
+
+fn wheels(kept: Chain, timing: Str) -> Text {
+  center = "{number(kept.center.x, chain.places)} {number(kept.center.y, chain.places)}"
+  var svg = "<g id='wheels' stroke='{rim_color}' transform='translate({center})'>\n"
+
+  all = joints(kept.circles)
+  shown = min(all.size, most_circles_shown)
+  for i, joint in all[..shown] {
+    (hub, radius) = (number(joint.hub, chain.places), number(kept.circles[i].radius, chain.places))
+    svg.add(open_turning_group([joint], timing))
+    svg.add("<circle cx='{hub}' r='{radius}' stroke-opacity='0.5'/>")
+    svg.add("<path d='M{hub},0h{radius}' stroke='{arm_color}'/>\n")
+  }
+
+  svg.add(open_turning_group(all[shown..], timing))
+  tip = number(math.sum_of(kept.circles, circle => circle.radius), chain.places)
+  svg.add(
+    "<circle id='pen' cx='{tip}' r='0.01' stroke='{pen_color}' stroke-width='7' vector-effect='non-scaling-stroke'/>\n"
+  )
+  svg + "</g>".repeat(shown + 2)
+}
+
+// The group's own `transform` is the opening pose, for viewers that don't animate. The first
+// animation replaces it, and the others build on that.
+fn open_turning_group(turning: [Joint], timing: Str) -> Text {
+  pose = turning.map(joint => "rotate({joint.rotation_after(0)})").join(" ")
+  var svg = "<g transform='{pose}'>\n"
+  for i, joint in turning {
+    additive = if i == 0 { "" } else { " additive='sum'" }
+    sweep = "from='{joint.rotation_after(0)}' to='{joint.rotation_after(joint.turns)}'"
+    svg.add(
+      "<animateTransform attributeName='transform' type='rotate' {sweep}{additive} {timing}/>\n"
+    )
+  }
+
+  svg
+}
+
+// Returns a box of whole pixels around the trace and the circles, which swing well outside it.
+fn stage(fit: Fit) -> Bounds {
+  var bounds = Stroke { points: fit.trace }.bounds()
+
+  // The large circles turn slowly, so the margin covers what happens between these moments.
+  moments = 2048
+  for moment in 0..moments {
+    var hub = fit.chain.center
+    for circle in fit.chain.circles.first_items(most_circles_shown) {
+      bounds = bounds.union(Bounds.around(hub, circle.radius))
+      hub += circle.first_arm().rotate(direction(tau * F64(circle.turns * moment) / F64(moments)))
+    }
+  }
+
+  Bounds {
+    low: bounds.low.map(edge => (edge - margin).floor()),
+    high: bounds.high.map(edge => (edge + margin).ceil()),
+  }
+}
+
+fn pair(p: Point) -> Text { "{number(p.x, ink_places)},{number(p.y, ink_places)}" }
+
+fn number(value: F64, places: Int) -> Text {
+  value.round_to(places).to_fixed(places).without_trailing_zeros()
+}
