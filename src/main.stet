@@ -6,13 +6,13 @@ import system
 import ./animation
 import ./chain { Chain, Fit }
 import ./geometry { Point, Stroke }
-import ./path_data
+import ./picture
 import ./samples
 import ./tour
 
 // Redraws a line picture with a chain of turning circles, as a looping SVG.
 data Options {
-  file: cli.FileOrDash?,       // SVG path data, or standard input if it's left out
+  file: cli.FileOrDash?,       // an SVG file or bare path data, which is otherwise standard input
   out: cli.File?,              // save the animation here, and don't print it
   tolerance: Tolerance = 1.0,  // how far the pen may stray, on a picture that's 600 pixels across
   max_circles: Size?,          // use no more than this many, even if that falls short
@@ -69,7 +69,7 @@ fn read_picture(options: Options) -> List<Stroke> {
 
     // Only ASCII matters to a picture, so its titles and comments may be in an older encoding.
     text = io.reader_or_stdin(source).read_all().utf8_lossy()
-    geometry.scale_to_picture(path_data.parse(text))
+    geometry.scale_to_picture(picture.parse(text))
   } catch e {
     message: Text = match e {
       Failure(failure) => failure.message

@@ -46,6 +46,18 @@ test "a shortfall is reported, and the animation is still written" with scenario
   })
 }
 
+// A thorough run damages this input, which is why it has a little of everything.
+test "an SVG document is redrawn" with scenarios {
+  document = """
+    <svg><g transform="rotate(30 1 1)" style="stroke: red"><circle r="9"/>
+    <rect width="4" height="3" rx="1"/><path d="M-5 0c0-2 1-2 2-2s1 1 2 0q1-1 2-1t2 0a1 2 9 0 1 2 1z"/></g></svg>
+    """
+  with_tool(() => {
+    run = run_command("-t 20", input: document)
+    expect run.exit_code == 0 and run.stderr.starts_with("epicycles: 3 strokes, ")
+  })
+}
+
 test "a lone dot needs no circles" with scenarios {
   with_tool(() => {
     run = run_command("", input: "M5 5Z")

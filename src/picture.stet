@@ -1,0 +1,100 @@
+// Reads a picture's strokes from an SVG document, or from bare path data.
+import html { Tag }
+import scan
+import ./geometry { Stroke }
+import ./path_data
+import ./shapes { Unreadable }
+import ./transforms { Transform }
+
+pub fn parse(text: Str) -> List<Stroke> {
+  body = text.trim_prefix("\u{feff}")
+  if body.trim_start().starts_with("<") { parse_document(body) } else { path_data.parse(body) }
+}
+
+// An element that's open, with what its children inherit.
+data Scope {
+  name: Text = "",
+  transform: Transform = Transform {},
+  draws_children: Bool = true,
+  is_visible: Bool = true,
+  has_fill: Bool = true,
+  has_stroke: Bool = false,
+}
+
+fn parse_document(text: Str) -> List<Stroke> {
+  // Style sheets aren't read, and one may give a stroke to any shape.
+  document = Scope { has_stroke: text.contains("<style") }
+  source = scan.new(text)
+  var tokens = html.tokenizer(text), open = List<Scope>(), strokes = List<Stroke>()
+  loop {
+    offset = tokens.position
+    match tokens.next() else break {
+      :start(tag) => {
+        scope = enter(open.last() else document, tag, edit strokes) catch Unreadable(e) {
+          fail source.error_at(offset, "<{tag.name}> {e.message}")
+        }
+
+        if not tag.is_self_closing { open.push(scope) }
+      }
+      :end(name) => {
+        if open.pop()?.name != some(name) { fail source.error_at(offset, "unexpected </{name}>") }
+      }
+      :text(_) | :comment(_) => {}
+    }
+  }
+
+  if open.last() is some(scope) { fail source.error_at(text.size, "expected </{scope.name}>") }
+  strokes
+}
+
+// Adds an element's strokes, if it shows any.
+fn enter(parent: Scope, tag: Tag, edit strokes: List<Stroke>) -> Scope {
+  is_root = parent.name == ""
+  if is_root and tag.name != "svg" { fail Unreadable { message: "isn't inside an <svg>" } }
+
+  if not parent.draws_children or property(tag, "display") is some("none") {
+    return Scope { name: tag.name, draws_children: false }
+  }
+
+  scope = Scope {
+    name: tag.name,
+    transform: parent.transform.after(own_transform(tag)),
+    draws_children: is_root or tag.name == "g" or tag.name == "a",
+    is_visible: property(tag, "visibility").map(value => value == "visible") else parent.is_visible,
+    has_fill: property(tag, "fill").map(paint => paint != "none") else parent.has_fill,
+    has_stroke: property(tag, "stroke").map(paint => paint != "none") else parent.has_stroke,
+  }
+
+  if scope.draws_children { return scope }
+
+  outline = shapes.outline(tag)
+  if scope.is_visible and (scope.has_fill or scope.has_stroke) {
+    for line in outline {
+      strokes.push(Stroke { points: line.points.map(p => scope.transform.apply(p)) })
+    }
+  }
+
+  scope
+}
+
+fn own_transform(tag: Tag) -> Transform {
+  text = property(tag, "transform") else return Transform {}
+  if property(tag, "transform-origin") is not none {
+    fail Unreadable { message: "has a transform-origin, which isn't supported" }
+  }
+
+  transforms.parse(text) catch e {
+    fail Unreadable { message: "has a mistake in its transform: {e.message}" }
+  }
+}
+
+// The last declaration in `style` wins over the others, and over an attribute.
+fn property(tag: Tag, name: Str) -> Str? {
+  var found = tag.get(name)
+  for declaration in (tag.get("style") else "").split(';') {
+    if declaration.cut(':') is (key, some(value)) and key.trim() == name { found = value }
+  }
+
+  value = (try found).trim()
+  if value == "inherit" { none } else { value }
+}

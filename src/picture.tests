@@ -1,0 +1,59 @@
+import ./sketches { stroke }
+
+expect parse("\u{feff} M0 0H1") == [stroke([(0, 0), (1, 0)])]
+
+test "an editor's file is read, with its groups' transforms" {
+  document = """
+    \u{feff}<?xml version="1.0" encoding="UTF-8"?>
+    <!DOCTYPE svg PUBLIC "-//W3C//DTD SVG 1.1//EN" "svg11.dtd">
+    <svg viewBox="0 0 99 99">
+      <title>Lines &amp; more</title>
+      <!-- <path d="M9 9H0"/> -->
+      <defs><g><path d="M8 8H0"/></g><text>unused</text></defs>
+      <sodipodi:namedview id="view"/>
+      <g transform="translate(10 20)">
+        <a transform="scale(2)"><line x2="1" transform="translate(1)"/></a>
+        <path d="M0 0V5"></path>
+      </g>
+      <line y2="7"/>
+    </svg>
+    """
+  expect parse(document)
+    == [stroke([(12, 20), (14, 20)]), stroke([(10, 20), (10, 25)]), stroke([(0, 0), (0, 7)])]
+}
+
+test "only shapes that show are drawn" {
+  (group, shape, count) = each([
+    ("", "", 1),
+    ("display='none'", "display='inline'", 0),
+    ("", "display='inline' style='fill: red; display : none'", 0),
+    ("visibility='hidden'", "", 0),
+    ("visibility='hidden'", "visibility='visible'", 1),
+    ("", "fill='none'", 0),
+    ("fill='none' stroke='red'", "", 1),
+    ("fill='none' stroke='red'", "stroke='none'", 0),
+    ("fill='none'", "fill='inherit'", 0),
+  ])
+  expect parse("<svg><g {group}><circle r='1' {shape}/></g></svg>").size == count
+}
+
+expect parse("<svg><style>* \{ stroke: red }</style><circle r='1' fill='none'/></svg>").size == 1
+
+fn complaint(text: Str) -> Text {
+  _ = parse(text) catch scan.ParseError(e) { return "{e.line}:{e.column} {e.message}" }
+  "none"
+}
+
+test "a picture is refused if part of it would be lost" {
+  expect complaint("<svg>\n <text>π</text></svg>")
+    == "2:2 <text> can't be drawn, so convert it to paths first"
+  expect complaint("<svg><path d='M0'/></svg>")
+    == "1:6 <path> has a mistake in its outline: expected a number"
+  expect complaint("<svg><g transform='spin()'/></svg>")
+    == "1:6 <g> has a mistake in its transform: expected one of SVG's transforms"
+  expect complaint("<svg><g transform='scale(2)' transform-origin='center'/></svg>")
+    == "1:6 <g> has a transform-origin, which isn't supported"
+  expect complaint("<svg><line x2='1'/><li") == "1:23 expected </svg>"
+  expect complaint("<svg><g></svg>") == "1:9 unexpected </svg>"
+  expect complaint("<html></html>") == "1:1 <html> isn't inside an <svg>"
+}
