@@ -58,6 +58,15 @@ test "an SVG document is redrawn" with scenarios {
   })
 }
 
+const emblem: Str = embed "../examples/emblem.svg"
+
+test "slowing for corners keeps the emblem's chain short" with scenarios {
+  with_tool(() => {
+    run = run_command("", input: emblem)
+    expect run.exit_code == 0 and player.load(run.stdout).rotations.size < 300
+  })
+}
+
 test "a lone dot needs no circles" with scenarios {
   with_tool(() => {
     run = run_command("", input: "M5 5Z")

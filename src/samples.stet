@@ -1,8 +1,10 @@
 // Says where the pen should be at evenly spaced moments of one loop, and when it's on the paper.
 import ./geometry { Point, Stroke }
+import ./pace { Pace }
 
-// The pen moves at most this many pixels from one sample to the next.
-const longest_step = 2.0
+// The most time between samples, in a Pace's units. On a curve, a straight step then strays by
+// about 1/32 of a pixel.
+const longest_step = 0.5
 
 // The pen is down from the sample `first` to the sample `last`, and includes both.
 pub data Run { first: Size, last: Size }
@@ -54,7 +56,7 @@ fn hop_after(tour: [Stroke], i: Size) -> Stroke {
 
 // Each stroke and hop takes whole steps, so even the shortest stroke has a sample at each end.
 fn steps_needed(line: Stroke) -> Int {
-  max((line.length() / longest_step).ceil().to_int() else panic("a length is finite"), 1)
+  max((Pace(line).duration() / longest_step).ceil().to_int() else panic("a duration is finite"), 1)
 }
 
 // Scales the counts up alike, so that their total suits the fast Fourier transform.
@@ -79,8 +81,9 @@ fn spread(line: Stroke, steps: Int) -> List<Point> {
 
   claim result.size == steps and identical(result[0], line.start())
 
-  length = line.length()
+  pace = Pace(line)
+  step = pace.duration() / F64(steps)
   var points: List<Point> = [line.start()]
-  points.append(line.points_at(List.filled_by(steps - 1, i => length * F64(i + 1) / F64(steps))))
+  points.append(line.points_at(List.filled_by(steps - 1, i => pace.distance_at(step * F64(i + 1)))))
   points
 }

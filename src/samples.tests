@@ -11,11 +11,12 @@ test "the pen is only down on its stroke, and covers all of it" (sketch: Sketch)
   }
 }
 
-test "the samples make a closed loop with no jumps" (sketch: Sketch) {
+test "the samples make a closed loop with no jolts" (sketch: Sketch) {
   points = sample(sketch.strokes()).points
   expect (points.size & (points.size - 1)) == 0
   for i, p in points {
-    expect distance(p, points[(i + 1) % points.size]) <= 2.0 + 1e-9
+    (next, after) = (points[(i + 1) % points.size], points[(i + 2) % points.size])
+    expect distance(next - p, after - next) <= 2.0
   }
 }
 
