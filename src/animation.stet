@@ -8,12 +8,14 @@ import ./geometry { Bounds, Point, Stroke, direction, point }
 import ./samples { Run }
 
 const paper_color = "#101a2e"
+const glass_color = "#16233d"
 const ink_color = "#ffc857"
 const rim_color = "#62c6f2"
 const arm_color = "#e6f1fb"
 const pen_color = "#ff5d73"
 
 const margin = 24.0
+const lens_radius = 250.0
 const ink_places = 3
 const time_places = 8
 
@@ -21,11 +23,18 @@ const time_places = 8
 // after these still turn and carry the pen, but have no rim or arm.
 const most_circles_shown = 200
 
-pub data Style { loop_time: Duration }
+// There's a magnified view if there's a `zoom`.
+pub data Style { loop_time: Duration, zoom: F64? = none }
 
 pub fn render(fit: Fit, runs: [Run], style: Style) -> Text {
   timing = "dur='{number(style.loop_time.float_seconds(), 6)}s' repeatCount='indefinite'"
-  frame = stage(fit)
+  var frame = stage(fit), magnified = ""
+  if style.zoom is some(zoom) {
+    center = point(frame.high.x + lens_radius, ((frame.low.y + frame.high.y) / 2.0).round())
+    frame = frame.union(Bounds.around(center, lens_radius + margin))
+    magnified = lens(fit.trace, center, zoom, timing)
+  }
+
   (width, height) = (frame.extent().x, frame.extent().y)
   """
     <svg xmlns='http://www.w3.org/2000/svg' viewBox='{pair(frame.low)} {width},{height}' fill='none' stroke-linecap='round' stroke-linejoin='round'>
@@ -37,7 +46,7 @@ pub fn render(fit: Fit, runs: [Run], style: Style) -> Text {
     <rect x='{frame.low.x}' y='{frame.low.y}' width='{width}' height='{height}' fill='{paper_color}'/>
     <use href='#drawing' stroke-width='3.5'/>
     <use href='#wheels' stroke-width='1.2'/>
-    </svg>
+    {magnified}</svg>
 
     """
 }
@@ -138,7 +147,7 @@ fn wheels(kept: Chain, timing: Str) -> Text {
   svg.add(open_turning_group(all[shown..], timing))
   tip = number(math.sum_of(kept.circles, circle => circle.radius), chain.places)
   svg.add(
-    "<circle id='pen' cx='{tip}' r='0.01' stroke='{pen_color}' stroke-width='7' vector-effect='non-scaling-stroke'/>\n"
+    "<path id='pen' d='M{tip},0 h0' stroke='{pen_color}' stroke-width='7' vector-effect='non-scaling-stroke'/>\n"
   )
   svg + "</g>".repeat(shown + 2)
 }
@@ -157,6 +166,24 @@ fn open_turning_group(turning: [Joint], timing: Str) -> Text {
   }
 
   svg
+}
+
+// Shows the same drawing and wheels again, slid so that the pen stays at the lens's center.
+fn lens(trace: [Point], center: Point, zoom: F64, timing: Str) -> Text {
+  slides = trace.map(pen => pair(-pen))
+  """
+    <g transform='translate({pair(center)})'>
+    <clipPath id='lens'><circle r='{lens_radius}'/></clipPath>
+    <circle r='{lens_radius}' fill='{glass_color}'/>
+    <g clip-path='url(#lens)'><g id='zoom' transform='scale({zoom})'><g transform='translate({slides[0]})'>
+    <animateTransform attributeName='transform' type='translate' values='{slides.join(";")};{slides[0]}' {timing}/>
+    <use href='#drawing' stroke-width='{7.0 / zoom}'/>
+    <use href='#wheels' stroke-width='{1.2 / zoom}'/>
+    </g></g></g>
+    <circle r='{lens_radius}' stroke='{arm_color}' stroke-width='3'/>
+    </g>
+
+    """
 }
 
 // Returns a box of whole pixels around the trace and the circles, which swing well outside it.

@@ -6,7 +6,7 @@ import ./sketches { Sketch, stroke }
 fn filmed(tour: [Stroke], tolerance: F64 = 1.0) -> (Samples, Fit, Film) {
   sampled = samples.sample(tour)
   fit = chain.through(sampled.points).fit(sampled.points, tolerance, 300)
-  (sampled, fit, player.load(render(fit, sampled.runs, Style { loop_time: 1.5s })))
+  (sampled, fit, player.load(render(fit, sampled.runs, Style { loop_time: 1.5s, zoom: 8.0 })))
 }
 
 test "every wheel makes whole turns, in the same time as everything else" (sketch: Sketch) {
@@ -33,6 +33,14 @@ test "ink appears at the pen's tip, and not before the pen lands" (sketch: Sketc
       expect distance(line.points[at], film.pen_at(time)) < 0.001
       expect film.reveals[i].shown_at(time + 1e-8) is some(shown) and shown.is_near(along, 0.05)
     }
+  }
+}
+
+test "the lens keeps the pen at its center, all the way around" (sketch: Sketch) {
+  (sampled, _, film) = filmed(sketch.strokes())
+  expect film.slides.size == sampled.points.size + 1
+  for i, slide in film.slides {
+    expect (film.pen_at(F64(i) / F64(sampled.points.size)) + slide).length() < 0.001
   }
 }
 

@@ -16,6 +16,7 @@ data Options {
   out: cli.File?,              // save the animation here, and don't print it
   tolerance: Tolerance = 1.0,  // how far the pen may stray, on a picture that's 600 pixels across
   max_circles: Size?,          // use no more than this many, even if that falls short
+  zoom: Zoom?,                 // add a view that follows the pen, magnified this many times
   loop_time: LoopTime = 20s,   // how long one loop takes
 }
 
@@ -23,10 +24,12 @@ Options is cli.Cli {
   file as "FILE",
   out as "-o --out",
   tolerance as "-t --tolerance PIXELS",
-  max_circles as "-n --max-circles"
+  max_circles as "-n --max-circles",
+  zoom as "-z --zoom TIMES"
 }
 
 type Tolerance = F64 where it >= 0.0, "can't be negative"
+type Zoom = F64 where it >= 1.0, "has to be at least 1"
 type LoopTime = Duration where it >= 1ms, "has to be at least 1ms"
 
 const fell_short: u8 = 1
@@ -49,7 +52,8 @@ fn redraw(options: Options) -> u8 {
   whole = chain.through(sampled.points)
   fit = whole.fit(sampled.points, options.tolerance, options.max_circles else whole.circles.size)
 
-  svg = animation.render(fit, sampled.runs, animation.Style { loop_time: options.loop_time })
+  style = animation.Style { loop_time: options.loop_time, zoom: options.zoom }
+  svg = animation.render(fit, sampled.runs, style)
   io.save_or_print(options.out?.path(), add => add(svg)) catch e {
     fail Failure { exit_code: output_lost, message: "couldn't write the animation: {e}" }
   }

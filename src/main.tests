@@ -67,6 +67,13 @@ test "slowing for corners keeps the emblem's chain short" with scenarios {
   })
 }
 
+test "the magnified view is there only if it's asked for" with scenarios {
+  with_tool(() => {
+    expect player.load(run_command("t.path -t 9").stdout).zoom is none
+    expect player.load(run_command("t.path -t 9 --zoom 12.5").stdout).zoom == 12.5
+  })
+}
+
 test "a lone dot needs no circles" with scenarios {
   with_tool(() => {
     run = run_command("", input: "M5 5Z")
@@ -94,9 +101,16 @@ test "a picture that can't be used is refused" with scenarios {
 
 test "an option that's out of range is refused" with scenarios {
   with_tool(() => {
-    for option in ["-t -1", "-t nan", "-n -1", "--loop-time 0s"] {
+    for (option, reason) in [
+      ("-t -1", "can't be negative"),
+      ("-t nan", "a number"),
+      ("-n -1", "at least 0"),
+      ("-z 0.5", "has to be at least 1"),
+      ("-z inf", "a number"),
+      ("--loop-time 0s", "has to be at least 1ms"),
+    ] {
       run = run_command("t.path {option}")
-      expect run.exit_code == 2 and run.stdout == ""
+      expect run.exit_code == 2 and run.stdout == "" and run.stderr.contains(reason)
     }
   })
 }

@@ -16,6 +16,8 @@ pub data Film {
   tip: F64 = 0.0,
   lines: List<Stroke> = [],
   reveals: List<Reveal> = [],
+  zoom: F64? = none,
+  slides: List<Point> = [],  // at even intervals, from the loop's start to its very end
 }
 
 const punctuation = ascii_set(" ,;()M")
@@ -52,7 +54,9 @@ fn Film.note(edit self, tag: html.Tag) {
   match (tag.name[..], role) {
     ("svg", _) => @view = numbers(tag, "viewbox")
     ("g", "wheels") => @center = points(tag, "transform")[0]
-    ("circle", "pen") => @tip = numbers(tag, "cx")[0]
+    ("path", "pen") => @tip = numbers(tag, "d")[0]
+    ("g", "zoom") => @zoom = numbers(tag, "transform")[0]
+    ("animatetransform", "translate") => @slides = points(tag, "values")
     ("circle", _) if tag.get("stroke-opacity") is not none => @radii.push(numbers(tag, "r")[0])
     ("path", _) if role == "stroke{@lines.size}" => @lines.push(Stroke { points: points(tag, "d") })
     ("use", _) if (tag.get("href") else "") == "#stroke{@reveals.size}" => {
