@@ -28,11 +28,14 @@ pub data Style { loop_time: Duration, zoom: F64? = none }
 
 pub fn render(fit: Fit, runs: [Run], style: Style) -> Text {
   timing = "dur='{number(style.loop_time.float_seconds(), 6)}s' repeatCount='indefinite'"
+
+  // The loop ends where it began.
+  closed_trace = fit.trace + [fit.trace[0]]
   var frame = stage(fit), magnified = ""
   if style.zoom is some(zoom) {
     center = point(frame.high.x + lens_radius, ((frame.low.y + frame.high.y) / 2.0).round())
     frame = frame.union(Bounds.around(center, lens_radius + margin))
-    magnified = lens(fit.trace, center, zoom, timing)
+    magnified = lens(closed_trace, center, zoom, timing)
   }
 
   (width, height) = (frame.extent().x, frame.extent().y)
@@ -40,7 +43,7 @@ pub fn render(fit: Fit, runs: [Run], style: Style) -> Text {
     <svg xmlns='http://www.w3.org/2000/svg' viewBox='{pair(frame.low)} {width},{height}' fill='none' stroke-linecap='round' stroke-linejoin='round'>
     <title>A drawing by {fit.chain.circles.size.with_noun("circle", "circles")}</title>
     <defs>
-    {drawing(ink(fit.trace, runs), runs, fit.trace.size, timing)}
+    {drawing(ink(closed_trace, runs), runs, fit.trace.size, timing)}
     {wheels(fit.chain, timing)}
     </defs>
     <rect x='{frame.low.x}' y='{frame.low.y}' width='{width}' height='{height}' fill='{paper_color}'/>
@@ -176,7 +179,7 @@ fn lens(trace: [Point], center: Point, zoom: F64, timing: Str) -> Text {
     <clipPath id='lens'><circle r='{lens_radius}'/></clipPath>
     <circle r='{lens_radius}' fill='{glass_color}'/>
     <g clip-path='url(#lens)'><g id='zoom' transform='scale({zoom})'><g transform='translate({slides[0]})'>
-    <animateTransform attributeName='transform' type='translate' values='{slides.join(";")};{slides[0]}' {timing}/>
+    <animateTransform attributeName='transform' type='translate' values='{slides.join(";")}' {timing}/>
     <use href='#drawing' stroke-width='{7.0 / zoom}'/>
     <use href='#wheels' stroke-width='{1.2 / zoom}'/>
     </g></g></g>

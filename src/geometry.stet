@@ -17,6 +17,11 @@ pub fn Stroke.start(self) -> Point { @points[0] }
 
 pub fn Stroke.end(self) -> Point { @points[@points.size - 1] }
 
+// Ends that are this close, in pixels, differ only by rounding.
+const loop_gap = 1e-6
+
+pub fn Stroke.is_loop(self) -> Bool { distance(@start(), @end()) <= loop_gap }
+
 // Returns how far along the stroke each of its points is.
 pub fn Stroke.distances(self) -> List<F64> {
   var distances: List<F64> = [0.0]

@@ -74,6 +74,14 @@ test "the magnified view is there only if it's asked for" with scenarios {
   })
 }
 
+test "a circle is drawn by one circle, and its ink has no gap" with scenarios {
+  with_tool(() => {
+    film = player.load(run_command("-t 0.1", input: "<svg><circle r='5'/></svg>").stdout)
+    expect film.radii is [radius] and radius.is_near(300.0, 0.1)
+    expect film.lines is [line] and line.start() == line.end()
+  })
+}
+
 test "a lone dot needs no circles" with scenarios {
   with_tool(() => {
     run = run_command("", input: "M5 5Z")

@@ -92,6 +92,8 @@ pub fn Reveal.shown_at(self, time: F64) -> F64? {
   if time < @lands { return none }
 
   next = @times.partition_point(key => key <= time)
+  if next == @times.size { return @dash - @offsets[next - 1] }
+
   fraction = (time - @times[next - 1]) / (@times[next] - @times[next - 1])
   @dash - (@offsets[next - 1] + (@offsets[next] - @offsets[next - 1]) * fraction)
 }

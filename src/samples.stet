@@ -1,18 +1,45 @@
 // Says where the pen should be at evenly spaced moments of one loop, and when it's on the paper.
-import ./geometry { Point, Stroke }
+import ./geometry { Point, Stroke, distance }
 import ./pace { Pace }
 
 // The most time between samples, in a Pace's units. On a curve, a straight step then strays by
 // about 1/32 of a pixel.
 const longest_step = 0.5
 
-// The pen is down from the sample `first` to the sample `last`, and includes both.
+// A bend with a smaller radius than this, in pixels, is worth slowing for.
+const gentle_radius = 20.0
+
+// The pen is down from the sample `first` to the sample `last`, and includes both. If it's never
+// lifted, `last` is the next loop's first sample.
 pub data Run { first: Size, last: Size }
 
 // There's a run for each stroke. The number of points is a power of two.
 pub data Samples { points: List<Point>, runs: List<Run> }
 
 pub fn sample(tour: [Stroke]) -> Samples {
+  if tour is [only] and only.is_loop() and steady_lap(only) is some(points) {
+    return Samples { runs: [Run { first: 0, last: points.size }], points }
+  }
+
+  sample_with_hops(tour)
+}
+
+// Goes around a loop at one speed, unless it has a sharp bend. With no hop to make, the pen needn't
+// stop, and so a picture of a circle takes just one circle.
+fn steady_lap(line: Stroke) -> List<Point>? {
+  length = line.length()
+  count = power_of_two_from((length / 2.0).ceil().to_int() else panic("a length is finite"))
+  spacing = length / F64(count)
+  points = line.points_at(List.filled_by(count, i => spacing * F64(i)))
+  for i, p in points {
+    (next, after) = (points[(i + 1) % count], points[(i + 2) % count])
+    if distance(next - p, after - next) * gentle_radius > spacing * spacing { return none }
+  }
+
+  points
+}
+
+fn sample_with_hops(tour: [Stroke]) -> Samples {
   require tour.size > 0
 
   // The pen is down once for each stroke, over that stroke's samples and none of a hop's.
@@ -62,9 +89,7 @@ fn steps_needed(line: Stroke) -> Int {
 // Scales the counts up alike, so that their total suits the fast Fourier transform.
 fn stretch_to_power_of_two(needs: [Int]) -> List<Int> {
   needed = needs.sum()
-  var total = 1
-  while total < needed { total *= 2 }
-
+  total = power_of_two_from(needed)
   var steps = List<Int>(), carry = 0
   for need in needs {
     due = need * total + carry
@@ -73,6 +98,12 @@ fn stretch_to_power_of_two(needs: [Int]) -> List<Int> {
   }
 
   steps
+}
+
+fn power_of_two_from(least: Int) -> Int {
+  var power = 2
+  while power < least { power *= 2 }
+  power
 }
 
 // Returns where the pen is at the start of each step along a line.

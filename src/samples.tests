@@ -4,8 +4,9 @@ import ./sketches { Sketch, distance_from, stroke }
 test "the pen is only down on its stroke, and covers all of it" (sketch: Sketch) {
   tour = sketch.strokes()
   samples = sample(tour)
+  closed = samples.points + [samples.points[0]]
   for i, run in samples.runs {
-    drawn = Stroke { points: samples.points[run.first..run.last + 1] }
+    drawn = Stroke { points: closed[run.first..run.last + 1] }
     expect drawn.points.all(p => distance_from(tour[i], p) < 1e-9)
     expect tour[i].points.all(p => distance_from(drawn, p) <= 1.0)
   }
@@ -28,3 +29,5 @@ test "a dot beside a long line still gets its own run" {
 
 expect stretch_to_power_of_two([1, 1]) == [1, 1]
 expect stretch_to_power_of_two([1, 6, 1, 2]) == [1, 10, 1, 4]
+
+expect steady_lap(stroke([(0, 0), (300, 0), (300, 300), (0, 0)])) is none

@@ -2,9 +2,6 @@
 // only looks for one whose hops are short.
 import ./geometry { Bounds, Point, Stroke, distance }
 
-// Ends that are this close, in pixels, differ only by rounding.
-const loop_gap = 1e-6
-
 // A change to the tour has to save this many pixels, or rounding could keep the search going
 // forever.
 const least_saving = 0.01
@@ -100,7 +97,7 @@ fn possible_visits(strokes: [Stroke], stroke: Size) -> List<Visit> {
     Visit { stroke, way: :forward, start, end },
     Visit { stroke, way: :backward, start: end, end: start },
   ]
-  if distance(start, end) <= loop_gap {
+  if strokes[stroke].is_loop() {
     for entry, p in strokes[stroke].points {
       visits.push(Visit { stroke, way: :around(entry), start: p, end: p })
     }
