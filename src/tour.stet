@@ -16,6 +16,9 @@ pub data Visit { stroke: Size, way: Way, start: Point, end: Point }
 // end of each to the start of the next, and from the last to the first.
 pub fn join(strokes: [Stroke]) -> List<Stroke> {
   claim result.size == strokes.size
+  claim every i, visit in plan(strokes) {
+    identical(result[i], walk(strokes[visit.stroke], visit.way))
+  }
 
   plan(strokes).map(visit => walk(strokes[visit.stroke], visit.way))
 }
@@ -60,6 +63,10 @@ pub fn hop_length(tour: [Stroke]) -> F64 {
 }
 
 fn walk(stroke: Stroke, way: Way) -> Stroke {
+  // No point of the stroke is lost, and none is added.
+  claim every p in stroke.points { result.points.count_of(p) > 0 }
+  claim every p in result.points { stroke.points.count_of(p) > 0 }
+
   match way {
     :forward => stroke
     :backward => Stroke { points: stroke.points.reversed() }
