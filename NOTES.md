@@ -12,3 +12,16 @@
 4. The circles kept meet the tolerance at every sample, or the shortfall is reported.
 5. Circles are added from largest to smallest, and none is added once the trace is close enough.
 6. What I see is what was measured: the ink is where the circles put the pen, and the magnified view stays on the pen.
+
+## Other rules that a user would notice
+- Each subpath is a stroke, and a filled shape gives its outline. One with no length is a dot.
+- Shapes that are hidden, are inside `<defs>`, or have neither fill nor stroke are left out.
+- Colors, line widths, dashes, markers, clips, masks, the `viewBox` and style sheets are ignored. If there's a style sheet, a shape counts as stroked unless it or its group says otherwise.
+- A picture is refused, rather than partly drawn, if it shows `<text>`, `<use>`, `<image>`, `<switch>`, `<foreignObject>` or a nested `<svg>`, or has a `transform-origin`, or a shape measured in a unit other than px.
+- A line may be drawn from either end, and a loop from any of its points.
+- The pen slows for bends and stops at each stroke's ends, which takes far fewer circles. It keeps one speed only if the picture is a single smooth loop.
+- A sample's miss is measured to where the pen should be at that moment, and samples on hops count too.
+- Circles are written to 5 decimal places and measured as written, so a tolerance under about 0.001 px may fall short. Ink is written to 3.
+- Only the 200 largest circles show a rim and an arm. The rest still turn and carry the pen.
+- As a loop begins, the finished drawing fades to a faint guide. A viewer that doesn't animate shows it finished.
+- `--out` can't be the file that's named as the picture.
