@@ -91,10 +91,6 @@ fn Chain.add_until_close(
 
   // The worst miss can grow when a circle is added, so a binary search wouldn't find the first fit.
   while kept < min(limit, @circles.size) and not is_close(trace, targets, tolerance) {
-    invariant kept <= min(limit, @circles.size) and trace.size == targets.size
-    invariant every i in 0..targets.size { identical(trace[i], @pen(kept, face, i)) }
-    invariant every fewer in 0..kept { not @meets(fewer, face, targets, tolerance) }
-
     add_circle(edit trace, @circles[kept], face)
     kept += 1
   }

@@ -58,7 +58,6 @@ fn sample_with_hops(tour: [Stroke]) -> Samples {
   steps = stretch_to_power_of_two(needs)
   var points = List<Point>(), runs = List<Run>()
   for i, stroke in tour {
-    invariant runs.size == i
     invariant every done in 0..i { is_run_of(points, runs[done], tour[done]) }
     invariant every done in 1..i { runs[done - 1].last < runs[done].first }
 

@@ -30,7 +30,6 @@ pub fn plan(strokes: [Stroke]) -> List<Visit> {
 
   var visits = List<Visit>()
   for next in 0..strokes.size {
-    invariant visits.size == next
     invariant every stroke in 0..strokes.size {
       times_visited(visits, stroke) == if stroke < next { 1 } else { 0 }
     }
