@@ -95,7 +95,7 @@ fn follow_pen(id: Size, line: Stroke, run: Run, sample_count: Size, timing: Str)
   }
 
   times.push("1")
-  offsets.push("0")
+  offsets.push(offsets[offsets.size - 1])
 
   landing = "<animate attributeName='visibility' calcMode='discrete' values='hidden;visible' keyTimes='0;{times[1]}' {timing}/>"
   """

@@ -36,6 +36,12 @@ test "ink appears at the pen's tip, and not before the pen lands" (sketch: Sketc
   }
 }
 
+test "a line stops growing where it ends, even if it's a dot" {
+  (_, _, film) = filmed([stroke([(0, 0), (each(0, 50), 0)])])
+  expect film.reveals[0].shown_at(1.0) is some(shown)
+    and shown.is_near(film.lines[0].length(), 0.01)
+}
+
 test "the lens keeps the pen at its center, all the way around" (sketch: Sketch) {
   (sampled, _, film) = filmed(sketch.strokes())
   expect film.slides.size == sampled.points.size + 1
