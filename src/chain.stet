@@ -44,7 +44,15 @@ pub fn Chain.fit(self, targets: [Point], tolerance: F64, limit: Size) -> Fit {
   claim result.chain.circles.size <= min(limit, @circles.size)
   claim identical(result.chain.center, @center)
   claim identical(result.chain.circles[..], @circles[..result.chain.circles.size])
+
+  // The trace is where the kept circles put the pen.
   claim result.trace.size == targets.size
+  claim every i in 0..targets.size {
+    identical(
+      result.trace[i],
+      result.chain.pen(result.chain.circles.size, fourier.clock_face(targets.size), i),
+    )
+  }
 
   // Every sample that's beyond the tolerance is counted.
   claim result.missed == range_list(0, targets.size)
@@ -60,13 +68,33 @@ pub fn Chain.fit(self, targets: [Point], tolerance: F64, limit: Size) -> Fit {
   // It only falls short if there's no circle left to add.
   claim result.missed == 0 or result.chain.circles.size == min(limit, @circles.size)
 
-  (kept, trace) = @add_until_close(targets, tolerance, limit, fourier.clock_face(targets.size))
+  face = fourier.clock_face(targets.size)
+  (kept, trace) = @add_until_close(targets, tolerance, limit, face)
   var missed: Size = 0
   for i, target in targets {
     if not (distance(trace[i], target) <= tolerance) { missed += 1 }
   }
 
-  Fit { chain: Chain { center: @center, circles: @circles[..kept] }, trace, missed }
+  // Without this step, the proof takes a long search.
+  prove (missed == 0) == is_close(trace, targets, tolerance)
+
+  shorter = Chain { center: @center, circles: @circles[..kept] }
+  prove every i in 0..targets.size {
+    identical(shorter.pen(kept, face, i), @pen(kept, face, i))
+  } by {
+    later_circles_dont_matter(shorter, self, kept, face, i)
+  }
+
+  Fit { chain: shorter, trace, missed }
+}
+
+proof fn later_circles_dont_matter(a: Chain, b: Chain, count: Int, face: [Point], sample: Int) {
+  require 0 <= count <= min(a.circles.size, b.circles.size)
+  require identical(a.center, b.center), identical(a.circles[..count], b.circles[..count])
+
+  claim identical(a.pen(count, face, sample), b.pen(count, face, sample))
+
+  if count > 0 { later_circles_dont_matter(a, b, count - 1, face, sample) }
 }
 
 // Returns how many circles were added, and their trace.
@@ -125,6 +153,11 @@ fn add_circle(edit trace: [Point], circle: Circle, face: [Point]) {
 }
 
 pub fn Fit.worst_miss(self, targets: [Point]) -> F64 {
+  // No sample is missed by more, and the figure isn't made up.
+  claim every i in 0..targets.size { not (distance(@trace[i], targets[i]) > result) }
+  claim result == 0.0
+    or any i in 0..targets.size { identical(distance(@trace[i], targets[i]), result) }
+
   var worst = 0.0
   for i, target in targets { worst = max(worst, distance(@trace[i], target)) }
   worst

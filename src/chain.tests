@@ -39,6 +39,10 @@ test "a fit agrees with adding up the circles plainly" (
   expect fit.missed == 0 or circles.size == limit
   expect misses.max() is some(worst) and fit.worst_miss(targets).is_near(worst, 1e-9)
   expect is_near(plain_pen(center, circles, 1.0), fit.trace[0])
+  for i, pen in fit.trace {
+    expect is_near(plain_pen(center, circles, F64(i) / 16.0), pen)
+  }
+
   for fewer in 0..circles.size {
     expect plain_misses(center, circles[..fewer], targets).any(miss => miss > tolerance)
   }

@@ -24,6 +24,7 @@ pub fn split(points: [Point]) -> List<Motion> {
 // Returns the directions that divide one turn into `count` equal parts.
 pub fn clock_face(count: Size) -> List<Point> {
   claim result.size == count
+  claim every i in 0..count { identical(result[i], direction(tau * F64(i) / F64(count))) }
 
   List.filled_by(count, i => direction(tau * F64(i) / F64(count)))
 }
