@@ -18,6 +18,8 @@ pub fn join(strokes: [Stroke]) -> List<Stroke> {
   claim result.size == strokes.size
   claim every i, visit in plan(strokes) {
     identical(result[i], walk(strokes[visit.stroke], visit.way))
+      and is_walk_of(result[i], strokes[visit.stroke], visit.way)
+      and visit.suits(strokes)
   }
 
   plan(strokes).map(visit => walk(strokes[visit.stroke], visit.way))
@@ -27,6 +29,7 @@ pub fn plan(strokes: [Stroke]) -> List<Visit> {
   // Each stroke is toured exactly once, and the tour has nothing else.
   claim every stroke in 0..strokes.size { times_visited(result, stroke) == 1 }
   claim result.size == strokes.size
+  claim all_suit(result, strokes)
 
   var visits = List<Visit>()
   for next in 0..strokes.size {
@@ -51,6 +54,33 @@ pub spec fn times_visited(visits: [Visit], stroke: Int) -> Int {
   visits.count(visit => visit.stroke == stroke)
 }
 
+// Only a loop may be entered partway. Going around any other stroke would ink the gap between its
+// ends.
+pub spec fn Visit.suits(self, strokes: [Stroke]) -> Bool {
+  @stroke < strokes.size
+    and if @way is :around(entry) {
+      strokes[@stroke].is_loop() and entry < strokes[@stroke].points.size
+    }
+}
+
+pub spec fn all_suit(visits: [Visit], strokes: [Stroke]) -> Bool {
+  every visit in visits { visit.suits(strokes) }
+}
+
+// The pen passes each of the stroke's points once, from neighbor to neighbor. Around a loop, it
+// then comes back to the one where it entered.
+pub spec fn is_walk_of(drawn: Stroke, stroke: Stroke, way: Way) -> Bool {
+  size = stroke.points.size
+  match way {
+    :forward => identical(drawn, stroke)
+    :backward => drawn.points.size == size
+      and every i in 0..size { identical(drawn.points[i], stroke.points[size - 1 - i]) }
+    :around(entry) => drawn.points.size == size + 1 and every i in 0..=size {
+      identical(drawn.points[i], stroke.points[(entry + i) % size])
+    }
+  }
+}
+
 // Returns the total length of the hops in a tour that `join` gave.
 pub fn hop_length(tour: [Stroke]) -> F64 {
   var length = 0.0
@@ -62,9 +92,17 @@ pub fn hop_length(tour: [Stroke]) -> F64 {
 }
 
 fn walk(stroke: Stroke, way: Way) -> Stroke {
+  claim is_walk_of(result, stroke, way)
+
   // No point of the stroke is lost, and none is added.
   claim every p in stroke.points { result.points.count_of(p) > 0 }
   claim every p in result.points { stroke.points.count_of(p) > 0 }
+
+  // Nor is any drawn twice, except the one that closes a loop.
+  spec repeats = if way is :around(_) { 1 } else { 0 }
+  claim every p: Point {
+    result.points[repeats..].count_of(p) == stroke.points.count_of(p)
+  }
 
   match way {
     :forward => stroke
@@ -96,7 +134,7 @@ fn Gap.least_detour(self, bounds: Bounds) -> F64 {
 }
 
 fn possible_visits(strokes: [Stroke], stroke: Size) -> List<Visit> {
-  claim every visit in result { visit.stroke == stroke }
+  claim every visit in result { visit.stroke == stroke and visit.suits(strokes) }
 
   (start, end) = (strokes[stroke].start(), strokes[stroke].end())
   var visits: List<Visit> = [
@@ -115,7 +153,7 @@ fn possible_visits(strokes: [Stroke], stroke: Size) -> List<Visit> {
 data Insertion { position: Size, visit: Visit, detour: F64 }
 
 fn cheapest_insertion(visits: [Visit], strokes: [Stroke], stroke: Size) -> Insertion {
-  claim result.visit.stroke == stroke
+  claim result.visit.stroke == stroke and result.visit.suits(strokes)
 
   candidates = possible_visits(strokes, stroke)
   bounds = strokes[stroke].bounds()
@@ -141,6 +179,7 @@ fn move_strokes(edit visits: List<Visit>, strokes: [Stroke]) -> Bool {
   }
 
   claim visits.size == old visits.size
+  claim if all_suit(old visits, strokes) { all_suit(visits, strokes) }
 
   if visits.size < 2 { return false }
 
@@ -167,6 +206,9 @@ fn reverse_stretches(edit visits: List<Visit>) -> Bool {
   }
 
   claim visits.size == old visits.size
+  claim every strokes: List<Stroke> {
+    if all_suit(old visits, strokes) { all_suit(visits, strokes) }
+  }
 
   var has_changed = false
   for first in 1..visits.size {
@@ -189,6 +231,9 @@ fn reverse_stretch(edit visits: List<Visit>, from: Size, to: Size) {
   }
 
   claim visits.size == old visits.size
+  claim every strokes: List<Stroke> {
+    if all_suit(old visits, strokes) { all_suit(visits, strokes) }
+  }
 
   for i in 0..(to - from) / 2 { visits.swap(from + i, to - 1 - i) }
   for i in from..to { visits[i] = visits[i].turned_around() }

@@ -36,6 +36,12 @@ test "a loop is entered at its nearest point" {
   expect hop_length(join([stroke([(11, 10), (11, 10)]), square])) == 2.0
 }
 
+test "a stroke that nearly closes is still drawn from an end" {
+  var open = stroke([(0, 0), (10, 0), (10, 10), (0, 10), (0, 0)])
+  open.points[4].y = 0.001
+  expect join([stroke([(11, 10), (11, 10)]), open]).map(pieces).has(pieces(open))
+}
+
 test "two loops are joined at their nearest corners" {
   small = stroke([(0, 0), (10, 0), (10, 10), (0, 10), (0, 0)])
   large = stroke([(50, 50), (13, 50), (13, 14), (50, 14), (50, 50)])
