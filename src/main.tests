@@ -16,7 +16,7 @@ test "the ink is within the tolerance of the strokes, and the strokes of the ink
     expect run.exit_code == 0
 
     strokes = [stroke([(-300, -300), (300, -300)]), stroke([(0, -200), (0, 300)])]
-    lines = player.load(run.stdout).lines
+    lines = player.load(run.stdout).stage.ink()
     expect lines.size == 2
     for i, line in lines {
       expect line.points.all(p => distance_from(strokes[i], p) <= 2.0)
@@ -38,7 +38,7 @@ test "a file and standard input give the same animation, printed or saved" with 
 test "a shortfall is reported, and the animation is still written" with scenarios {
   with_tool(() => {
     run = run_command("--max-circles 0 -t 290", input: "M0 0H1")
-    expect run.exit_code == 1 and player.load(run.stdout).lines.size == 1
+    expect run.exit_code == 1 and player.load(run.stdout).stage.lines.size == 1
     [summed_up, reported] = run.stderr.lines() else panic("expected two lines")
     expect summed_up.starts_with("epicycles: 1 stroke, 600 px of hops, 0 circles, within 300 px at")
     expect reported.starts_with("epicycles: short of the 290 px tolerance at ")
@@ -63,22 +63,23 @@ const emblem: Str = embed "../examples/emblem.svg"
 test "slowing for corners keeps the emblem's chain short" with scenarios {
   with_tool(() => {
     run = run_command("", input: emblem)
-    expect run.exit_code == 0 and player.load(run.stdout).rotations.size < 300
+    expect run.exit_code == 0 and player.load(run.stdout).stage.rotations().size < 300
   })
 }
 
 test "the magnified view is there only if it's asked for" with scenarios {
   with_tool(() => {
-    expect player.load(run_command("t.path -t 9").stdout).zoom is none
-    expect player.load(run_command("t.path -t 9 --zoom 12.5").stdout).zoom == 12.5
+    expect player.load(run_command("t.path -t 9").stdout).lens is none
+    expect player.load(run_command("t.path -t 9 --zoom 12.5").stdout).lens is some(lens)
+      and lens.lines[0].scale().is_near(12.5, 1e-9)
   })
 }
 
 test "a circle is drawn by one circle, and its ink has no gap" with scenarios {
   with_tool(() => {
     film = player.load(run_command("-t 0.1", input: "<svg><circle r='5'/></svg>").stdout)
-    expect film.radii is [radius] and radius.is_near(300.0, 0.1)
-    expect film.lines is [line] and line.start() == line.end()
+    expect film.stage.rims is [rim] and rim.radius.is_near(300.0, 0.1)
+    expect film.stage.ink() is [line] and line.start() == line.end()
   })
 }
 

@@ -1,99 +1,190 @@
-// Plays an animation back from its text, by SVG's rules, with none of the code that wrote it.
-import html
-import ./geometry { Point, Stroke, point }
+// Plays an animation back from its text, by SVG's rules, with none of the code that wrote it. A
+// `time` is a fraction of the loop, or none for a viewer that doesn't animate.
+import ./geometry { Point, Stroke, distance, point }
+import ./markup { Element, Move, number, numbers }
 
-pub data Rotation { hub: Point, from: F64, to: F64 }
+// Something that's painted. `layers` has the elements that lead to it from the root, through any
+// <use>, and ends with its own. A circle's `outline` is a dot at its center.
+pub data Shape { layers: List<Frozen<Element>>, outline: Stroke, length: F64, radius: F64 }
 
-pub data Reveal { dash: F64, lands: F64 = 0.0, times: List<F64> = [], offsets: List<F64> = [] }
-
-pub data Film {
-  view: List<F64> = [],
-  durations: Set<Text> = Set(),
-  depth: Int = 0,
-  center: Point = point(0.0, 0.0),
-  rotations: List<Rotation> = [],
-  radii: List<F64> = [],
-  tip: F64 = 0.0,
-  lines: List<Stroke> = [],
-  reveals: List<Reveal> = [],
-  zoom: F64? = none,
-  slides: List<Point> = [],  // at even intervals, from the loop's start to its very end
+// The drawing and the wheels, as they're shown in one place.
+pub data View {
+  guides: List<Shape>,
+  lines: List<Shape>,
+  rims: List<Shape>,
+  arms: List<Shape>,
+  pens: List<Shape>,
 }
 
-const punctuation = ascii_set(" ,;()M")
-
-fn numbers(tag: html.Tag, attribute: Str) -> List<F64> {
-  value = tag.get(attribute) else panic("an attribute is missing")
-  value.split_in(punctuation).filter_map(word => word.to_float())
-}
-
-fn points(tag: html.Tag, attribute: Str) -> List<Point> {
-  numbers(tag, attribute).chunks(2).map(xy => point(xy[0], xy[1]))
-}
+pub data Film { view_box: List<F64>, durations: Set<Text>, depth: Int, stage: View, lens: View? }
 
 pub fn load(svg: Str) -> Film {
-  var film = Film {}, open = List<Text>()
-  for token in html.tokens(svg) {
-    if token is :end(name) and open.pop() != some(name) { panic("the tags don't nest") }
-    :start(tag) = token else continue
-    if not tag.is_self_closing { open.push(tag.name) }
-    film.depth = max(film.depth, open.size)
-    film.note(tag)
-  }
+  document = markup.read(svg)
+  elements = document.elements.map(element => Frozen.of(element))
+  var shapes = List<Shape>()
+  paint(elements, [elements[0]], edit shapes)
 
-  if not open.is_empty() { panic("a tag isn't closed") }
-  film
+  magnified = shapes.filter(shape => shape.is_inside("zoom"))
+  Film {
+    view_box: numbers(elements[0].text("viewBox")),
+    durations: Set.of(elements.flat_map(element => element.animations.map(each => each.timing))),
+    depth: document.depth,
+    stage: view_of(shapes.filter(shape => not shape.is_inside("zoom"))),
+    lens: if magnified.is_empty() { none } else { view_of(magnified) },
+  }
 }
 
-fn Film.note(edit self, tag: html.Tag) {
-  if tag.get("dur") is some(duration) {
-    @durations.add("{duration} {tag.get("repeatcount") else "once"}")
-  }
-
-  role = tag.get("id") else tag.get("type") else tag.get("attributename") else ""
-  match (tag.name[..], role) {
-    ("svg", _) => @view = numbers(tag, "viewbox")
-    ("g", "wheels") => @center = points(tag, "transform")[0]
-    ("path", "pen") => @tip = numbers(tag, "d")[0]
-    ("g", "zoom") => @zoom = numbers(tag, "transform")[0]
-    ("animatetransform", "translate") => @slides = points(tag, "values")
-    ("circle", _) if tag.get("stroke-opacity") is not none => @radii.push(numbers(tag, "r")[0])
-    ("path", _) if role == "stroke{@lines.size}" => @lines.push(Stroke { points: points(tag, "d") })
-    ("use", _) if (tag.get("href") else "") == "#stroke{@reveals.size}" => {
-      @reveals.push(Reveal { dash: numbers(tag, "stroke-dasharray")[0] })
+// Adds what the last of these layers paints, in order. What's in <defs> only shows through a <use>.
+fn paint(elements: [Frozen<Element>], layers: [Frozen<Element>], edit shapes: List<Shape>) {
+  element = layers[layers.size - 1]
+  match element.name {
+    "svg" | "g" => for child in element.children {
+      paint(elements, layers + [elements[child]], edit shapes)
     }
-    ("animate", "visibility") => @reveals[@reveals.size - 1].lands = numbers(tag, "keytimes")[1]
-    ("animate", "stroke-dashoffset") => {
-      @reveals[@reveals.size - 1].times = numbers(tag, "keytimes")
-      @reveals[@reveals.size - 1].offsets = numbers(tag, "values")
-    }
-    ("animatetransform", "rotate") => {
-      (from, to) = (numbers(tag, "from"), numbers(tag, "to"))
-      if from[1..] != to[1..] { panic("a hub slides along its arm") }
-      @rotations.push(Rotation { hub: point(from[1], from[2]), from: from[0], to: to[0] })
+    "use" => paint(elements, layers + [referred_to(elements, element.text("href"))], edit shapes)
+    "path" | "circle" | "rect" => {
+      outline = outline_of(element)
+      shapes.push(Shape {
+        layers,
+        outline,
+        length: outline.length(),
+        radius: number(element.get("r") else "0"),
+      })
     }
     else => {}
   }
 }
 
-// `time` is a fraction of the loop.
-pub fn Film.pen_at(self, time: F64) -> Point {
-  var pen = point(@tip, 0.0)
-  for rotation in reverse @rotations {
-    angle = (rotation.from + (rotation.to - rotation.from) * time).to_radians()
-    pen = rotation.hub + (pen - rotation.hub).rotate(point(angle.cos(), angle.sin()))
-  }
-
-  @center + pen
+fn referred_to(elements: [Frozen<Element>], reference: Str) -> Frozen<Element> {
+  id = reference.strip_prefix("#") else panic("a reference leaves the document")
+  [element] =
+    elements.filter(each => each.get("id") == id) else panic("an id is missing or repeated")
+  element
 }
 
-// Returns the length of line that shows, or none if it's hidden.
-pub fn Reveal.shown_at(self, time: F64) -> F64? {
-  if time < @lands { return none }
+fn outline_of(element: Element) -> Stroke {
+  if element.name == "circle" {
+    center = point(number(element.get("cx") else "0"), 0.0)
+    return Stroke { points: [center, center] }
+  }
 
-  next = @times.partition_point(key => key <= time)
-  if next == @times.size { return @dash - @offsets[next - 1] }
+  if element.name == "rect" {
+    corner = point(number(element.text("x")), number(element.text("y")))
+    return Stroke {
+      points: [
+        corner,
+        corner + point(number(element.text("width")), number(element.text("height"))),
+      ],
+    }
+  }
 
-  fraction = (time - @times[next - 1]) / (@times[next] - @times[next - 1])
-  @dash - (@offsets[next - 1] + (@offsets[next] - @offsets[next - 1]) * fraction)
+  (through, across) =
+    (element.text("d").strip_prefix("M") else panic("a path has no start")).cut('h')
+  var points = numbers(through).chunks(2).map(xy => point(xy[0], xy[1]))
+  if across is some(length) {
+    points.push(points[points.size - 1] + point(number(length), 0.0))
+  }
+
+  Stroke { points }
+}
+
+fn view_of(shapes: [Shape]) -> View {
+  drawing = shapes.filter(shape => shape.is_inside("drawing"))
+  wheels = shapes.filter(shape => shape.is_inside("wheels") and not shape.is_inside("pen"))
+  View {
+    guides: drawing.filter(shape => shape.inherited("stroke-dasharray") is none),
+    lines: drawing.filter(shape => shape.inherited("stroke-dasharray") is not none),
+    rims: wheels.filter(shape => shape.name() == "circle"),
+    arms: wheels.filter(shape => shape.name() != "circle"),
+    pens: shapes.filter(shape => shape.is_inside("pen")),
+  }
+}
+
+fn Shape.name(self) -> Str { @layers[@layers.size - 1].name }
+
+fn Shape.is_inside(self, id: Str) -> Bool { @layers.any(layer => layer.get("id") == id) }
+
+pub fn Shape.inherited(self, attribute: Str) -> Str? {
+  for layer in reverse @layers {
+    if layer.get(attribute) is some(value) { return value }
+  }
+
+  none
+}
+
+// Returns where one of the shape's own points is on the screen.
+pub fn Shape.place(self, p: Point, time: F64?) -> Point {
+  var placed = p
+  for layer in reverse @layers { placed = transformed(layer, placed, time) }
+  placed
+}
+
+// An animation replaces the pose and the animations before it, unless it's additive.
+fn transformed(layer: Element, p: Point, time: F64?) -> Point {
+  var placed = p
+  if time is some(now) {
+    for animation in reverse layer.animations {
+      kind = animation.kind else continue
+      placed = moved(Move { kind, value: animation.value_at(now) }, placed)
+      if not animation.is_additive { return placed }
+    }
+  }
+
+  for move in reverse layer.pose { placed = moved(move, placed) }
+  placed
+}
+
+fn moved(move: Move, p: Point) -> Point {
+  match move.kind {
+    :translate => p + move.value.xy()
+    :scale => if move.value.y == 0.0 { p * move.value.x } else { p * move.value.xy() }
+    :rotate => {
+      (angle, hub) = (move.value.x.to_radians(), point(move.value.y, move.value.z))
+      hub + (p - hub).rotate(point(angle.cos(), angle.sin()))
+    }
+  }
+}
+
+pub fn Shape.start_at(self, time: F64?) -> Point { @place(@outline.start(), time) }
+
+pub fn Shape.scale(self) -> F64 {
+  distance(@place(point(0.0, 0.0), none), @place(point(1.0, 0.0), none))
+}
+
+pub fn View.pen_at(self, time: F64?) -> Point {
+  [pen] = @pens else panic("expected one pen")
+  pen.start_at(time)
+}
+
+// Returns the lines of ink where they are on the screen, once they're finished.
+pub fn View.ink(self) -> List<Stroke> {
+  @lines.map(line => Stroke { points: line.outline.points.map(p => line.place(p, 1.0)) })
+}
+
+// Returns the animations that turn the pen, from the outermost.
+pub fn View.rotations(self) -> List<markup.Animation> {
+  @pens[0].layers.flat_map(layer => layer.animations.filter(each => each.kind is some(:rotate)))
+}
+
+fn animated(layer: Element, attribute: Str, time: F64?) -> F64? {
+  animation = try layer.animations.last_where(each => each.attribute == attribute)
+  animation.value_at(try time).x
+}
+
+fn Shape.inherited_at(self, attribute: Str, time: F64?) -> F64? {
+  for layer in reverse @layers {
+    if animated(layer, attribute, time) is some(value) { return value }
+  }
+
+  none
+}
+
+// Returns how far along the outline its first dash reaches, or none if it's hidden.
+pub fn Shape.shown_at(self, time: F64?) -> F64? {
+  if @inherited_at("visibility", time) == 0.0 { return none }
+
+  dash = number(@inherited("stroke-dasharray") else return @length)
+  offset = @inherited_at("stroke-dashoffset", time) else 0.0
+  if offset < 0.0 or offset + @length >= 2.0 * dash { panic("a second dash shows") }
+  dash - offset
 }
