@@ -48,9 +48,85 @@ test "a line stops growing where it ends, even if it's a dot" {
 test "the lens keeps the pen at its center, all the way around" (sketch: Sketch) {
   (sampled, _, film) = filmed(sketch.strokes())
   lens = film.lens else panic("expected a lens")
-  center = lens.pens[0].layers[1].pose[0].value.xy()
+  [window] = lens.pens[0].clips else panic("expected one window")
+  center = window.start_at(none)
   for i in 0..=sampled.points.size {
     expect distance(lens.pen_at(F64(i) / F64(sampled.points.size)), center) < 0.001 * 8.0
+  }
+}
+
+// At none, the viewer doesn't animate.
+const moments: List<F64?> = [none, 0.0, 0.1, 0.25, 0.37, 0.5, 0.71, 0.999, 1.0]
+
+test "the wheels are seen on the stage, each riding on the one before" (sketch: Sketch) {
+  (_, fit, film) = filmed(sketch.strokes())
+  shown = fit.chain.circles.first_items(200)
+  expect film.stage.rims.size == shown.size and film.stage.arms.size == shown.size
+  for time in moments {
+    var hub = fit.chain.center
+    for i, circle in shown {
+      angle = circle.degrees.to_radians() + tau * F64(circle.turns) * (time else 0.0)
+      tip = hub + point(angle.cos(), angle.sin()) * circle.radius
+      (rim, arm) = (film.stage.rims[i], film.stage.arms[i])
+      expect rim.radius == circle.radius and distance(rim.start_at(time), hub) < 1e-7
+      expect distance(arm.start_at(time), hub) < 1e-7 and distance(arm.end_at(time), tip) < 1e-7
+      expect film.strength(rim, tip, time) == 0.5 and film.strength(arm, tip, time) == 1.0
+      hub = tip
+    }
+  }
+}
+
+test "the lens shows what the stage does, magnified about the pen" (sketch: Sketch) {
+  (_, _, film) = filmed(sketch.strokes())
+  lens = film.lens else panic("expected a lens")
+  (small, large) = (film.stage.shapes(), lens.shapes())
+  expect large.size == small.size
+  for time in moments {
+    (pen, center) = (film.stage.pen_at(time), lens.pen_at(time))
+    for i, shape in small {
+      expect distance(large[i].end_at(time) - center, (shape.end_at(time) - pen) * 8.0) < 1e-6
+      expect large[i].outline == shape.outline and large[i].radius == shape.radius
+      expect large[i].shown_at(time) == shape.shown_at(time)
+
+      // Each would be seen as well if it passed through the pen.
+      expect film.strength(large[i], center, time) == film.strength(shape, pen, time)
+    }
+  }
+}
+
+test "the pen and the finished ink are seen" (sketch: Sketch) {
+  (_, _, film) = filmed(sketch.strokes())
+  for view in film.views() {
+    expect moments.all(time => film.strength(view.pens[0], view.pen_at(time), time) == 1.0)
+    expect view.pens[0].width().is_near(7.0, 1e-9)
+  }
+
+  for line in film.stage.lines {
+    expect line.outline.points.all(p => film.strength(line, line.place(p, 1.0), 1.0) == 1.0)
+  }
+}
+
+test "a viewer that doesn't animate shows the opening pose and the whole drawing" (sketch: Sketch) {
+  (_, _, film) = filmed(sketch.strokes())
+  for view in film.views() {
+    for shape in view.shapes() {
+      expect distance(shape.end_at(none), shape.end_at(0.0)) < 1e-7
+    }
+
+    for line in view.lines {
+      expect line.shown_at(none) is some(shown) and shown >= line.length
+    }
+  }
+
+  expect film.stage.lines.all(line => film.strength(line, line.end_at(none), none) == 1.0)
+}
+
+test "the finished drawing fades to a faint guide, with no jump at the seam" {
+  (_, _, film) = filmed([stroke([(0, 0), (50, 0)]), stroke([(0, 30), (50, 30)])])
+  expect film.stage.guides.map(guide => guide.outline) == film.stage.ink()
+  for guide in film.stage.guides {
+    expect [0.0, 0.2, 0.9].map(time => film.strength(guide, guide.end_at(time), time))
+      == [1.0, 0.16, 0.16]
   }
 }
 
@@ -60,6 +136,8 @@ test "circles that are too many to show still carry the pen" {
   for i, expected in fit.trace {
     expect distance(film.stage.pen_at(F64(i) / F64(fit.trace.size)), expected) < 1e-7
   }
+
+  expect distance(film.stage.pen_at(none), fit.trace[0]) < 1e-7
 }
 
 test "the stage has room for circles that swing outside the picture" {

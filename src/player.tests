@@ -3,9 +3,16 @@
 import ./geometry { Point, Stroke, distance, point }
 import ./markup { Element, Move, number, numbers }
 
-// Something that's painted. `layers` has the elements that lead to it from the root, through any
-// <use>, and ends with its own. A circle's `outline` is a dot at its center.
-pub data Shape { layers: List<Frozen<Element>>, outline: Stroke, length: F64, radius: F64 }
+// Something that's painted. A circle's `outline` is a dot at its center, and a rectangle's is its
+// diagonal.
+pub data Shape {
+  order: Size,
+  layers: List<Frozen<Element>>,  // the elements from the root to its own, through any <use>
+  clips: List<Shape>,
+  outline: Stroke,
+  length: F64,
+  radius: F64,
+}
 
 // The drawing and the wheels, as they're shown in one place.
 pub data View {
@@ -16,40 +23,57 @@ pub data View {
   pens: List<Shape>,
 }
 
-pub data Film { view_box: List<F64>, durations: Set<Text>, depth: Int, stage: View, lens: View? }
+pub data Film {
+  view_box: List<F64>,
+  durations: Set<Text>,
+  depth: Int,
+  fills: List<Shape>,  // the shapes that hide what was painted before them
+  stage: View,
+  lens: View?,
+}
 
 pub fn load(svg: Str) -> Film {
   document = markup.read(svg)
   elements = document.elements.map(element => Frozen.of(element))
   var shapes = List<Shape>()
-  paint(elements, [elements[0]], edit shapes)
+  paint(elements, [elements[0]], [], edit shapes)
 
   magnified = shapes.filter(shape => shape.is_inside("zoom"))
   Film {
     view_box: numbers(elements[0].text("viewBox")),
     durations: Set.of(elements.flat_map(element => element.animations.map(each => each.timing))),
     depth: document.depth,
+    fills: shapes.filter(shape => shape.fill() != "none"),
     stage: view_of(shapes.filter(shape => not shape.is_inside("zoom"))),
     lens: if magnified.is_empty() { none } else { view_of(magnified) },
   }
 }
 
 // Adds what the last of these layers paints, in order. What's in <defs> only shows through a <use>.
-fn paint(elements: [Frozen<Element>], layers: [Frozen<Element>], edit shapes: List<Shape>) {
+fn paint(
+  elements: [Frozen<Element>],
+  layers: [Frozen<Element>],
+  outer_clips: [Shape],
+  edit shapes: List<Shape>,
+) {
   element = layers[layers.size - 1]
+  var clips = copy outer_clips
+  if element.get("clip-path") is some(url) {
+    clip = referred_to(elements, url.trim_prefix("url(").trim_suffix(")"))
+    [window] = clip.children else panic("a clip needs one shape")
+    paint(elements, layers + [elements[window]], [], edit clips)
+  }
+
   match element.name {
     "svg" | "g" => for child in element.children {
-      paint(elements, layers + [elements[child]], edit shapes)
+      paint(elements, layers + [elements[child]], clips, edit shapes)
     }
-    "use" => paint(elements, layers + [referred_to(elements, element.text("href"))], edit shapes)
+    "use" =>
+      paint(elements, layers + [referred_to(elements, element.text("href"))], clips, edit shapes)
     "path" | "circle" | "rect" => {
       outline = outline_of(element)
-      shapes.push(Shape {
-        layers,
-        outline,
-        length: outline.length(),
-        radius: number(element.get("r") else "0"),
-      })
+      (order, radius) = (shapes.size, number(element.get("r") else "0"))
+      shapes.push(Shape { order, layers, clips, outline, length: outline.length(), radius })
     }
     else => {}
   }
@@ -104,13 +128,15 @@ fn Shape.name(self) -> Str { @layers[@layers.size - 1].name }
 
 fn Shape.is_inside(self, id: Str) -> Bool { @layers.any(layer => layer.get("id") == id) }
 
-pub fn Shape.inherited(self, attribute: Str) -> Str? {
+fn Shape.inherited(self, attribute: Str) -> Str? {
   for layer in reverse @layers {
     if layer.get(attribute) is some(value) { return value }
   }
 
   none
 }
+
+fn Shape.fill(self) -> Str { @inherited("fill") else "black" }
 
 // Returns where one of the shape's own points is on the screen.
 pub fn Shape.place(self, p: Point, time: F64?) -> Point {
@@ -147,9 +173,18 @@ fn moved(move: Move, p: Point) -> Point {
 
 pub fn Shape.start_at(self, time: F64?) -> Point { @place(@outline.start(), time) }
 
+pub fn Shape.end_at(self, time: F64?) -> Point { @place(@outline.end(), time) }
+
 pub fn Shape.scale(self) -> F64 {
   distance(@place(point(0.0, 0.0), none), @place(point(1.0, 0.0), none))
 }
+
+// Returns the stage, and then the lens if there's one.
+pub fn Film.views(self) -> List<View> {
+  if @lens is some(lens) { [@stage, lens] } else { [@stage] }
+}
+
+pub fn View.shapes(self) -> List<Shape> { @guides + @lines + @rims + @arms + @pens }
 
 pub fn View.pen_at(self, time: F64?) -> Point {
   [pen] = @pens else panic("expected one pen")
@@ -171,7 +206,7 @@ fn animated(layer: Element, attribute: Str, time: F64?) -> F64? {
   animation.value_at(try time).x
 }
 
-fn Shape.inherited_at(self, attribute: Str, time: F64?) -> F64? {
+fn Shape.animated(self, attribute: Str, time: F64?) -> F64? {
   for layer in reverse @layers {
     if animated(layer, attribute, time) is some(value) { return value }
   }
@@ -181,10 +216,50 @@ fn Shape.inherited_at(self, attribute: Str, time: F64?) -> F64? {
 
 // Returns how far along the outline its first dash reaches, or none if it's hidden.
 pub fn Shape.shown_at(self, time: F64?) -> F64? {
-  if @inherited_at("visibility", time) == 0.0 { return none }
+  if @animated("visibility", time) == 0.0 { return none }
 
   dash = number(@inherited("stroke-dasharray") else return @length)
-  offset = @inherited_at("stroke-dashoffset", time) else 0.0
+  offset = @animated("stroke-dashoffset", time) else 0.0
   if offset < 0.0 or offset + @length >= 2.0 * dash { panic("a second dash shows") }
   dash - offset
+}
+
+fn Shape.encloses(self, p: Point, time: F64?) -> Bool {
+  match @name() {
+    "circle" => distance(@start_at(time), p) <= @radius * @scale()
+    "rect" => p == p.max(@start_at(time)).min(@end_at(time))
+    else => panic("a path is filled")
+  }
+}
+
+// Returns the width of the shape's line on the screen.
+pub fn Shape.width(self) -> F64 {
+  is_fixed = @layers[@layers.size - 1].get("vector-effect") == "non-scaling-stroke"
+  number(@inherited("stroke-width") else "1") * if is_fixed { 1.0 } else { @scale() }
+}
+
+// Returns how opaque the shape's line looks where it passes this point of the screen. That's 0 if
+// it can't be seen there, for any reason but its dashes.
+pub fn Film.strength(self, shape: Shape, p: Point, time: F64?) -> F64 {
+  [left, top, width, height] = @view_box else panic("a viewBox has four numbers")
+  background = @fills.last_where(fill => fill.encloses(p, time)) else return 0.0
+  color = shape.inherited("stroke") else "none"
+  is_dot = shape.name() == "path" and shape.length == 0.0
+  is_seen = shape.shown_at(time) is not none
+    and left <= p.x <= left + width
+    and top <= p.y <= top + height
+    and shape.clips.all(clip => clip.encloses(p, time))
+    and background.order < shape.order
+    and color != "none"
+    and color != background.fill()
+    and shape.width() >= 1.0
+    and (not is_dot or shape.inherited("stroke-linecap") == "round")
+  if not is_seen { return 0.0 }
+
+  var opacity = number(shape.inherited("stroke-opacity") else "1")
+  for layer in shape.layers {
+    opacity *= animated(layer, "opacity", time) else number(layer.get("opacity") else "1")
+  }
+
+  opacity
 }
