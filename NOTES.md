@@ -3,6 +3,7 @@
 ## Open questions
 - **In what form do the strokes come?** SPEC.md doesn't say. An emblem is likely to be an SVG file, so the command reads that, or bare SVG path data.
 - **What is the tolerance measured in?** Here it's pixels, with the picture scaled to 600 along its longer side.
+- **Does the tolerance have to hold between samples too?** SPEC.md only asks for it at the samples. Here the ink may be up to twice as far off between them, as README.md explains. Holding it to the tolerance everywhere would take more circles.
 - **When can there be a shortfall?** SPEC.md sets no limit on circles, so there's none unless the user gives one. A drawing that falls short is still written.
 
 ## Rules that must always hold
@@ -12,6 +13,7 @@
 4. The circles kept meet the tolerance at every sample, or the shortfall is reported.
 5. Circles are added from largest to smallest, and none is added once the trace is close enough.
 6. What I see is what was measured: the ink is where the circles put the pen, and the magnified view stays on the pen.
+7. No detail that's larger than both the tolerance and 0.05 px is lost between two samples.
 
 ## Other rules that a user would notice
 - Each subpath is a stroke, and a filled shape gives its outline. One with no length is a dot.

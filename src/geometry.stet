@@ -53,6 +53,26 @@ pub fn Stroke.points_at(self, wanted: [F64]) -> List<Point> {
   found
 }
 
+// Goes straight from each of these distances along the stroke to the next, and returns how far each
+// such step strays from the stroke. The distances have to rise from 0 to the stroke's length.
+pub fn Stroke.strays(self, stops: [F64]) -> List<F64> {
+  require stops.size > 0
+
+  ends = @points_at(stops)
+  var strays = List.filled(stops.size - 1, 0.0), step = 0
+
+  // Both are straight between the stroke's own points, so they're farthest apart at one of those.
+  for i, along in @distances() {
+    while step < strays.size and stops[step + 1] <= along { step += 1 }
+    if step == strays.size { break }
+
+    fraction = (along - stops[step]) / (stops[step + 1] - stops[step])
+    strays[step] = max(strays[step], distance(@points[i], ends[step].mix(ends[step + 1], fraction)))
+  }
+
+  strays
+}
+
 pub fn Stroke.bounds(self) -> Bounds {
   var bounds = Bounds.around(@start())
   for p in @points { bounds = bounds.union(Bounds.around(p)) }

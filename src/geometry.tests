@@ -35,3 +35,11 @@ test "points are found by their distance along a stroke" {
   expect stroke([(0, 0), (4, 0), (4, 0), (4, 4)]).points_at([0.0, 1.0, 4.0, 6.0, 8.0])
     == stroke([(0, 0), (1, 0), (4, 0), (4, 2), (4, 4)]).points
 }
+
+test "a step strays by as much as the corner that it cuts" {
+  hook = stroke([(0, 0), (10, 0), (13, 4), (16, 0)])
+  expect hook.strays([0.0, 10.0, 20.0]) == [0.0, 4.0]
+  expect hook.strays([0.0, 10.0, 10.0, 15.0, 20.0]) == [0.0, 0.0, 0.0, 0.0]
+  expect stroke([(0, 0), (5, 0), (0, 0)]).strays([0.0, 10.0]) == [5.0]
+  expect stroke([(5, 5), (5, 5)]).strays([0.0, 0.0]) == [0.0]
+}

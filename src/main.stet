@@ -48,7 +48,7 @@ fn redraw(options: Options) -> u8 {
   claim if succeeds and result == 0 { Chain.fit returned Fit { missed: 0, .. } }
 
   route = tour.join(read_picture(options))
-  sampled = samples.sample(route)
+  sampled = samples.sample(route, options.tolerance)
   whole = chain.through(sampled.points)
   fit = whole.fit(sampled.points, options.tolerance, options.max_circles else whole.circles.size)
 

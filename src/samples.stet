@@ -9,37 +9,67 @@ const longest_step = 0.5
 // A bend with a smaller radius than this, in pixels, is worth slowing for.
 const gentle_radius = 20.0
 
+// Samples aren't added for detail that's finer than this, in pixels. Without a limit, a tolerance
+// of 0 would never have enough of them.
+const finest_detail = 0.05
+
 // The pen is down from the sample `first` to the sample `last`, and includes both. If it's never
 // lifted, `last` is the next loop's first sample.
 pub data Run { first: Size, last: Size }
 
-// There's a run for each stroke. The number of points is a power of two.
-pub data Samples { points: List<Point>, runs: List<Run> }
+// There's a run for each stroke. The number of points is a power of two. A straight line from one
+// sample to the next passes within `stray` of all that the tour has between them.
+pub data Samples { points: List<Point>, runs: List<Run>, stray: F64 }
 
-pub fn sample(tour: [Stroke]) -> Samples {
-  if tour is [only] and only.is_loop() and steady_lap(only) is some(points) {
-    return Samples { runs: [Run { first: 0, last: points.size }], points }
+pub fn sample(tour: [Stroke], tolerance: F64) -> Samples {
+  // No detail that the tolerance calls for is lost between two samples.
+  claim result.stray <= tolerance or result.stray <= finest_detail
+
+  is_steady = tour is [only] and only.is_loop() and is_smooth(only)
+
+  // Finer samples follow the same motion, so they only cost the circles that the detail needs. This
+  // ends, since a step can't stray by more than half its length.
+  var fineness = 1
+  loop {
+    samples = if is_steady {
+      steady_lap(tour[0], fineness)
+    } else {
+      sample_with_hops(tour, fineness)
+    }
+
+    if samples.stray <= max(tolerance, finest_detail) { return samples }
+    fineness *= 2
   }
-
-  sample_with_hops(tour)
 }
 
-// Goes around a loop at one speed, unless it has a sharp bend. With no hop to make, the pen needn't
-// stop, and so a picture of a circle takes just one circle.
-fn steady_lap(line: Stroke) -> List<Point>? {
+// Goes around a loop at one speed. With no hop to make, the pen needn't stop, and so a picture of a
+// circle takes just one circle.
+fn steady_lap(line: Stroke, fineness: Int) -> Samples {
   length = line.length()
-  count = power_of_two_from((length / 2.0).ceil().to_int() else panic("a length is finite"))
+  needed = (length / 2.0).ceil().to_int() else panic("a length is finite")
+  count = power_of_two_from(needed) * fineness
   spacing = length / F64(count)
-  points = line.points_at(List.filled_by(count, i => spacing * F64(i)))
-  for i, p in points {
-    (next, after) = (points[(i + 1) % count], points[(i + 2) % count])
-    if distance(next - p, after - next) * gentle_radius > spacing * spacing { return none }
+  stops = List.filled_by(count + 1, i => spacing * F64(i))
+  Samples {
+    points: line.points_at(stops[..count]),
+    runs: [Run { first: 0, last: count }],
+    stray: line.strays(stops).max() else panic("a lap has steps"),
   }
-
-  points
 }
 
-fn sample_with_hops(tour: [Stroke]) -> Samples {
+// Returns whether a loop has no bend that's worth slowing for.
+fn is_smooth(line: Stroke) -> Bool {
+  points = steady_lap(line, 1).points
+  spacing = line.length() / F64(points.size)
+  for i, p in points {
+    (next, after) = (points[(i + 1) % points.size], points[(i + 2) % points.size])
+    if distance(next - p, after - next) * gentle_radius > spacing * spacing { return false }
+  }
+
+  true
+}
+
+fn sample_with_hops(tour: [Stroke], fineness: Int) -> Samples {
   require tour.size > 0
 
   // The pen is down once for each stroke, over that stroke's samples and none of a hop's.
@@ -55,19 +85,21 @@ fn sample_with_hops(tour: [Stroke]) -> Samples {
     needs.push(steps_needed(hop_after(tour, i)))
   }
 
-  steps = stretch_to_power_of_two(needs)
-  var points = List<Point>(), runs = List<Run>()
+  steps = stretch_to_power_of_two(needs).map(count => count * fineness)
+  var points = List<Point>(), runs = List<Run>(), stray = 0.0
   for i, stroke in tour {
     invariant every done in 0..i { is_run_of(points, runs[done], tour[done]) }
     invariant every done in 1..i { runs[done - 1].last < runs[done].first }
 
     first = points.size
-    points.append(spread(stroke, steps[2 * i]))
+    (drawn, stroke_stray) = spread(stroke, steps[2 * i])
+    points.append(drawn)
+    stray = max(stray, stroke_stray)
     runs.push(Run { first, last: points.size })
-    points.append(spread(hop_after(tour, i), steps[2 * i + 1]))
+    points.append(spread(hop_after(tour, i), steps[2 * i + 1]).0)
   }
 
-  Samples { points, runs }
+  Samples { points, runs, stray }
 }
 
 spec fn is_run_of(points: [Point], run: Run, stroke: Stroke) -> Bool {
@@ -105,15 +137,16 @@ fn power_of_two_from(least: Int) -> Int {
   power
 }
 
-// Returns where the pen is at the start of each step along a line.
-fn spread(line: Stroke, steps: Int) -> List<Point> {
+// Returns where the pen is at the start of each step along a line, and how far those steps stray.
+fn spread(line: Stroke, steps: Int) -> (List<Point>, F64) {
   require steps >= 1
 
-  claim result.size == steps and identical(result[0], line.start())
+  claim result.0.size == steps and identical(result.0[0], line.start())
 
   pace = Pace(line)
   step = pace.duration() / F64(steps)
+  stops = List.filled_by(steps + 1, i => pace.distance_at(step * F64(i)))
   var points: List<Point> = [line.start()]
-  points.append(line.points_at(List.filled_by(steps - 1, i => pace.distance_at(step * F64(i + 1)))))
-  points
+  points.append(line.points_at(stops[1..steps]))
+  (points, line.strays(stops).max() else panic("there's a step"))
 }

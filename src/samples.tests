@@ -1,19 +1,59 @@
-import ./geometry { distance }
-import ./sketches { Sketch, distance_from, stroke }
+import ./geometry { direction, distance }
+import ./sketches { Sketch, distance_from, is_within, stroke }
 
 test "the pen is only down on its stroke, and covers all of it" (sketch: Sketch) {
   tour = sketch.strokes()
-  samples = sample(tour)
+  expect_followed(tour, each(1.0, 0.1))
+}
+
+// The points of a run are on its stroke, and the straight lines between them keep near it.
+fn expect_followed(tour: [Stroke], tolerance: F64) {
+  samples = sample(tour, tolerance)
   closed = samples.points + [samples.points[0]]
+  expect samples.runs.size == tour.size and samples.stray <= tolerance
   for i, run in samples.runs {
     drawn = Stroke { points: closed[run.first..run.last + 1] }
     expect drawn.points.all(p => distance_from(tour[i], p) < 1e-9)
-    expect tour[i].points.all(p => distance_from(drawn, p) <= 1.0)
+    expect tour[i].points.all(p => distance_from(drawn, p) <= tolerance)
+    expect is_within(drawn, tour[i], samples.stray + 1e-9)
+    expect is_within(tour[i], drawn, samples.stray + 1e-9)
   }
 }
 
+type Tenths = Int where 1 <= it <= 20
+
+test "a fine zigzag isn't lost between the samples" (
+  pitch: Tenths,
+  height: Tenths,
+  tolerance: Tenths,
+) {
+  line = sketches.zigzag(corners: 60, pitch: F64(pitch) / 10.0, height: F64(height) / 10.0)
+  expect_followed(
+    [stroke([(0, 9), (9, 9)]), line, stroke([(0, 20), (9, 20)])],
+    F64(tolerance) / 20.0,
+  )
+}
+
+test "a thorn on a loop that's taken at one speed isn't lost either" {
+  ring = List.filled_by(361, i => direction(F64(i % 360).to_radians()) * 300.0)
+  line = Stroke { points: ring[..8] + [ring[7] * 1.00025] + ring[7..] }
+  expect is_smooth(line)
+  expect_followed([line], 0.05)
+}
+
+test "finer samples follow the same motion, and stop at a twentieth of a pixel" {
+  tour: List<Stroke> = [stroke([(0, 0), (30, 7), (0, 9)])]
+  (coarse, fine) = (sample(tour, 1.0).points, sample(tour, 0.05).points)
+  expect fine.size > coarse.size
+  for i, p in coarse {
+    expect sketches.is_near(p, fine[i * fine.size / coarse.size])
+  }
+
+  expect sample(tour, 0.0).points == fine and sample(tour, 1000.0).points == coarse
+}
+
 test "the samples make a closed loop with no jolts" (sketch: Sketch) {
-  points = sample(sketch.strokes()).points
+  points = sample(sketch.strokes(), each(1.0, 0.1)).points
   expect (points.size & (points.size - 1)) == 0
   for i, p in points {
     (next, after) = (points[(i + 1) % points.size], points[(i + 2) % points.size])
@@ -22,7 +62,7 @@ test "the samples make a closed loop with no jolts" (sketch: Sketch) {
 }
 
 test "a dot beside a long line still gets its own run" {
-  samples = sample([stroke([(0, 0), (500, 0)]), stroke([(9, 9), (9, 9)])])
+  samples = sample([stroke([(0, 0), (500, 0)]), stroke([(9, 9), (9, 9)])], 1.0)
   dot = samples.runs[1]
   expect samples.points[dot.first..dot.last + 1].all(p => p.x == 9.0 and p.y == 9.0)
 }
@@ -30,4 +70,4 @@ test "a dot beside a long line still gets its own run" {
 expect stretch_to_power_of_two([1, 1]) == [1, 1]
 expect stretch_to_power_of_two([1, 6, 1, 2]) == [1, 10, 1, 4]
 
-expect steady_lap(stroke([(0, 0), (300, 0), (300, 300), (0, 0)])) is none
+expect not is_smooth(stroke([(0, 0), (300, 0), (300, 300), (0, 0)]))
