@@ -1,0 +1,89 @@
+// Runs the real main, plays what it writes, and compares that with the picture that it was given.
+import server/scenarios { run_command }
+import ./geometry { Point, Stroke, distance, point }
+import ./main
+import ./picture
+import ./player { Film }
+import ./sketches { Sketch, is_within, stroke }
+
+// The ink is written to three places.
+const rounding = 0.001
+
+data Redrawn { exit_code: Int, miss: F64, sample_count: Int, film: Film }
+
+fn redraw(input: Str, options: Str) -> Redrawn {
+  run = run_command("--zoom 4 {options}", input: input)
+  report = run.stderr.cut_text(" within ").1 else panic("expected a report")
+  [miss, "px", "at", "all", count, "samples", ..] =
+    report.words().list() else panic("expected a miss")
+  Redrawn {
+    exit_code: run.exit_code,
+    miss: miss.to_float() else panic("expected a miss"),
+    sample_count: count.to_int() else panic("expected a count"),
+    film: player.load(run.stdout),
+  }
+}
+
+fn path_data(strokes: [Stroke]) -> Text {
+  strokes.map(line => "M{line.points.map(p => "{p.x} {p.y}").join(" ")}").join(" ")
+}
+
+// Centers the strokes, and makes their longer side 600 pixels.
+fn scaled(strokes: [Stroke]) -> List<Stroke> {
+  var low = strokes[0].start(), high = low
+  for p in strokes.flat_map(line => line.points) { (low, high) = (low.min(p), high.max(p)) }
+  side = max(high.x - low.x, high.y - low.y)
+  factor = if side == 0.0 { 1.0 } else { 600.0 / side }
+  strokes.map(line => Stroke { points: line.points.map(p => (p - (low + high) / 2.0) * factor) })
+}
+
+// Returns whether each stroke can be given a line of its own that's this near it all along, with no
+// line left over. So no stroke is skipped or drawn twice, and no hop is inked.
+fn can_pair(strokes: [Stroke], lines: [Stroke], limit: F64) -> Bool {
+  first = strokes.first() else return lines.is_empty()
+  for i, line in lines {
+    if is_within(line, first, limit)
+        and is_within(first, line, limit)
+        and can_pair(strokes[1..], lines[..i] + lines[i + 1..], limit) {
+      return true
+    }
+  }
+
+  false
+}
+
+// This is what README.md promises between the samples.
+fn Redrawn.is_like(self, strokes: [Stroke], tolerance: F64) -> Bool {
+  can_pair(scaled(strokes), @film.stage.ink(), @miss + max(tolerance, 0.05) + rounding)
+}
+
+fn expect_likeness(input: Str, strokes: [Stroke], tolerance: F64) {
+  redrawn = redraw(input, "-t {tolerance}")
+  expect redrawn.exit_code == 0 and redrawn.miss <= tolerance
+  expect redrawn.is_like(strokes, tolerance)
+}
+
+fn with_tool(scene: fn()) { scenarios.run(main.main, autostart: false, scene) }
+
+test "each stroke of a sketch gets one line of ink, and nothing else gets any" (sketch: Sketch)
+    with scenarios {
+  with_tool(() => expect_likeness(path_data(sketch.strokes()), sketch.strokes(), 2.0))
+}
+
+const emblem: Str = embed "../examples/emblem.svg"
+
+test "the emblem's ink follows its strokes" with scenarios {
+  with_tool(() => expect_likeness(emblem, picture.parse(emblem), each(5.0, 1.0, 0.25)))
+}
+
+test "the ink reaches every corner of a fine zigzag" with scenarios {
+  strokes: List<Stroke> = [sketches.zigzag(corners: 1201, pitch: 0.5, height: 0.9)]
+  with_tool(() => expect_likeness(path_data(strokes), strokes, 0.1))
+}
+
+test "a drawing that falls short is no worse than its report says" with scenarios {
+  with_tool(() => {
+    redrawn = redraw(emblem, "-n {each(0, 9, 99)}")
+    expect redrawn.exit_code == 1 and redrawn.is_like(picture.parse(emblem), 1.0)
+  })
+}
