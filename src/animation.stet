@@ -87,9 +87,11 @@ fn drawing(lines: [Stroke], runs: [Run], sample_count: Size, timing: Str) -> Tex
 // Shows a line as far as the pen has come, by sliding one long dash along it. It's hidden until the
 // pen lands, since even an empty dash would show its round cap.
 fn follow_pen(id: Size, line: Stroke, run: Run, sample_count: Size, timing: Str) -> Text {
-  dash = line.length().ceil() + 1.0
+  // The dash slides along the line as it's written, and rounding adds up over its many pieces.
+  written = Stroke { points: line.points.map(p => p.map(value => value.round_to(ink_places))) }
+  dash = written.length().ceil() + 1.0
   var times: List<Text> = ["0"], offsets: List<Text> = ["{dash}"]
-  for i, drawn in line.distances() {
+  for i, drawn in written.distances() {
     times.push(number(F64(run.first + i) / F64(sample_count), time_places))
     offsets.push(number(dash - drawn, ink_places))
   }

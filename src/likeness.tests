@@ -9,10 +9,12 @@ import ./sketches { Sketch, is_within, stroke }
 // The ink is written to three places.
 const rounding = 0.001
 
+const zoom = 4.0
+
 data Redrawn { exit_code: Int, miss: F64, sample_count: Int, film: Film }
 
 fn redraw(input: Str, options: Str) -> Redrawn {
-  run = run_command("--zoom 4 {options}", input: input)
+  run = run_command("--zoom {zoom} {options}", input: input)
   report = run.stderr.cut_text(" within ").1 else panic("expected a report")
   [miss, "px", "at", "all", count, "samples", ..] =
     report.words().list() else panic("expected a miss")
@@ -57,10 +59,40 @@ fn Redrawn.is_like(self, strokes: [Stroke], tolerance: F64) -> Bool {
   can_pair(scaled(strokes), @film.stage.ink(), @miss + max(tolerance, 0.05) + rounding)
 }
 
+// Wherever a line is growing, its tip is at the pen as a step begins, and within `limit` of it
+// partway through the step. So is the center of the lens. This tries up to 500 steps.
+fn Redrawn.expect_pen_at_ink(self, limit: F64) {
+  lens = @film.lens else panic("expected a lens")
+  center = lens.pens[0].clips[0].start_at(none)
+  var strokes_seen = Set<Size>()
+  for step in 0..@sample_count by @sample_count / 500 + 1 {
+    begins = F64(step) / F64(@sample_count)
+    partway = (F64(step) + F64(step % 3 + 1) / 4.0) / F64(@sample_count)
+    expect distance(lens.pen_at(partway), center) <= limit * zoom
+
+    for i, line in @film.stage.lines {
+      (before, after) = (line.shown_at(begins) else 0.0, line.shown_at(partway) else 0.0)
+      expect after >= before
+      if after - before <= rounding { continue }
+
+      tips = line.outline.points_at([before, after]).map(p => line.place(p, partway))
+      expect distance(tips[0], @film.stage.pen_at(begins)) <= 2.0 * rounding
+      expect distance(tips[1], @film.stage.pen_at(partway)) <= limit
+      strokes_seen.add(i)
+    }
+  }
+
+  for i, line in @film.stage.lines {
+    expect line.length < 10.0 or strokes_seen.has(i)
+    expect line.shown_at(1.0) is some(shown) and shown.is_near(line.length, rounding)
+  }
+}
+
 fn expect_likeness(input: Str, strokes: [Stroke], tolerance: F64) {
   redrawn = redraw(input, "-t {tolerance}")
   expect redrawn.exit_code == 0 and redrawn.miss <= tolerance
   expect redrawn.is_like(strokes, tolerance)
+  redrawn.expect_pen_at_ink(0.1)
 }
 
 fn with_tool(scene: fn()) { scenarios.run(main.main, autostart: false, scene) }
@@ -79,6 +111,12 @@ test "the emblem's ink follows its strokes" with scenarios {
 test "the ink reaches every corner of a fine zigzag" with scenarios {
   strokes: List<Stroke> = [sketches.zigzag(corners: 1201, pitch: 0.5, height: 0.9)]
   with_tool(() => expect_likeness(path_data(strokes), strokes, 0.1))
+}
+
+// Of the pictures that were tried, this one's pen swings widest between samples, by 0.36 pixels.
+test "quick circles keep the pen near the ink between samples" with scenarios {
+  input = path_data([sketches.zigzag(corners: 1201, pitch: 0.5, height: 0.9)])
+  with_tool(() => redraw(input, "-t 0.5").expect_pen_at_ink(0.4))
 }
 
 test "a drawing that falls short is no worse than its report says" with scenarios {
