@@ -59,8 +59,12 @@ pub fn Chain.fit(self, targets: [Point], tolerance: F64, limit: Size) -> Fit {
     .count(i => { not (distance(result.trace[i], targets[i]) <= tolerance) })
 
   // The count is 0 just when the kept circles meet the tolerance, and fewer of them wouldn't.
-  claim (result.missed == 0)
-    == @meets(result.chain.circles.size, fourier.clock_face(targets.size), targets, tolerance)
+  claim (result.missed == 0) == result.chain.meets(
+    result.chain.circles.size,
+    fourier.clock_face(targets.size),
+    targets,
+    tolerance,
+  )
   claim every fewer in 0..result.chain.circles.size {
     not @meets(fewer, fourier.clock_face(targets.size), targets, tolerance)
   }
@@ -135,7 +139,7 @@ spec fn Chain.pen(self, count: Int, face: [Point], sample: Int) -> Point {
     + circle.first_arm().rotate(face[(circle.turns * sample).floor_mod(face.size)])
 }
 
-spec fn Chain.meets(self, count: Int, face: [Point], targets: [Point], tolerance: F64) -> Bool {
+pub spec fn Chain.meets(self, count: Int, face: [Point], targets: [Point], tolerance: F64) -> Bool {
   every i in 0..targets.size { distance(@pen(count, face, i), targets[i]) <= tolerance }
 }
 

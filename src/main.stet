@@ -3,11 +3,12 @@ import cli
 import io
 import scan
 import system
-import ./animation
-import ./chain { Chain, Fit }
-import ./geometry { Point, Stroke }
+import ./animation { Style }
+import ./chain { Fit }
+import ./fourier
+import ./geometry { Stroke }
 import ./picture
-import ./samples
+import ./samples { Samples }
 import ./tour
 
 // Redraws a line picture with a chain of turning circles, as a looping SVG.
@@ -38,33 +39,111 @@ const output_lost: u8 = 3
 
 data Failure { exit_code: u8, message: Text }
 
+// Nothing is saved or printed but the animation, or the help.
+claim never uses files except [files.read, write_animation]
+claim never uses Stdout except [write_animation, cli.read, cli.report]
+
 fn main() -> u8 {
+  claim before redraw(options) {
+    any cli.read<Options> returned asked { identical(options, asked) }
+  }
+
+  // The exit code is the redrawing's, and a failure never exits with 0.
+  claim every redraw returned exit_code { result == exit_code }
+  claim if result == 0 { redraw returned 0 or cli.report returned 0 }
+
   options = cli.read<Options>("epicycles") catch e { return cli.report(e) }
   redraw(options) catch failure { say(failure.exit_code, failure.message) }
 }
 
 fn redraw(options: Options) -> u8 {
-  // A shortfall never passes for success.
-  claim if succeeds and result == 0 { Chain.fit returned Fit { missed: 0, .. } }
+  // The user's picture is drawn once, with the user's options.
+  claim before read_picture(given) { identical(given, options) }
+  claim before draw(strokes, given) {
+    identical(given, options) and any read_picture returned read { identical(strokes, read[..]) }
+  }
 
-  route = tour.join(read_picture(options))
+  claim draw.calls.size <= 1 and write_animation.calls.size <= 1
+
+  // That drawing is the one that's written, and the one that's reported.
+  claim before write_animation(out, svg) {
+    identical(out, options.out?.path()) and any draw returned drawing { svg == drawing.svg }
+  }
+
+  claim if succeeds {
+    write_animation returned _ and any draw returned drawing {
+      say(0, summary(drawing)) called
+        and if drawing.fit.missed == 0 {
+          result == 0
+        } else {
+          // A shortfall never passes for success.
+          result == fell_short and say(fell_short, shortfall(drawing, options.tolerance)) called
+        }
+    }
+  }
+
+  drawing = draw(read_picture(options), options)
+  write_animation(options.out?.path(), drawing.svg)
+  _ = say(0, summary(drawing))
+  if drawing.fit.missed == 0 { return 0 }
+
+  say(fell_short, shortfall(drawing, options.tolerance))
+}
+
+// What each step made of the picture.
+data Drawing { route: List<Stroke>, sampled: Samples, fit: Fit, svg: Text }
+
+fn draw(strokes: [Stroke], options: Options) -> Drawing {
+  spec targets = result.sampled.points
+  spec every_circle = chain.through(targets)
+  spec allowed = options.max_circles else every_circle.circles.size
+  spec kept = result.fit.chain
+
+  // Each step works on what the one before it made, so the claims of each are about this picture.
+  claim identical(result.route, tour.join(strokes))
+  claim identical(result.sampled, samples.sample(result.route, options.tolerance))
+  claim identical(result.fit, every_circle.fit(targets, options.tolerance, allowed))
+  claim result.svg == animation.render(result.fit, result.sampled.runs, Style {
+    loop_time: options.loop_time,
+    zoom: options.zoom,
+  })
+
+  // Nothing is missed just when the circles in the animation meet the user's tolerance at every one
+  // of this picture's samples. There are no more of them than the user allows.
+  claim (result.fit.missed == 0)
+    == kept.meets(kept.circles.size, fourier.clock_face(targets.size), targets, options.tolerance)
+
+  claim if options.max_circles is some(most) { kept.circles.size <= most }
+
+  route = tour.join(strokes)
   sampled = samples.sample(route, options.tolerance)
   whole = chain.through(sampled.points)
   fit = whole.fit(sampled.points, options.tolerance, options.max_circles else whole.circles.size)
+  style = Style { loop_time: options.loop_time, zoom: options.zoom }
+  Drawing { svg: animation.render(fit, sampled.runs, style), route, sampled, fit }
+}
 
-  style = animation.Style { loop_time: options.loop_time, zoom: options.zoom }
-  svg = animation.render(fit, sampled.runs, style)
-  io.save_or_print(options.out?.path(), add => add(svg)) catch e {
+fn write_animation(out: Path?, svg: Str) {
+  // The text goes whole to where it was sent, or this fails.
+  claim succeeds == io.save_or_print returned _
+  claim before io.save_or_print(path, _) { identical(path, out) }
+  claim if succeeds and out is none { io.printed() == svg.bytes }
+
+  io.save_or_print(out, add => add(svg)) catch e {
     fail Failure { exit_code: output_lost, message: "couldn't write the animation: {e}" }
   }
-
-  _ = say(0, summary(route, sampled.points, fit))
-  if fit.missed == 0 { return 0 }
-
-  say(fell_short, shortfall(sampled.points, fit, options.tolerance))
 }
 
 fn read_picture(options: Options) -> List<Stroke> {
+  // The strokes are those of the file that was named, or else of standard input.
+  claim before io.reader_or_stdin(path) { identical(path, options.file?.path()) }
+  claim if succeeds {
+    any io.Reader.read_all returned bytes {
+      picture.parse(bytes.utf8_lossy()) returns parsed
+        and identical(result, geometry.scale_to_picture(parsed))
+    }
+  }
+
   source = options.file?.path()
   {
     if source is some(path) and options.out is some(out) and io.is_same_file(path, out.path()) {
@@ -86,14 +165,16 @@ fn read_picture(options: Options) -> List<Stroke> {
   }
 }
 
-fn summary(route: [Stroke], targets: [Point], fit: Fit) -> Text {
+fn summary(drawing: Drawing) -> Text {
+  (route, targets, fit) = (drawing.route, drawing.sampled.points, drawing.fit)
   strokes = route.size.with_noun("stroke", "strokes")
   circles = fit.chain.circles.size.with_noun("circle", "circles")
   hops = tour.hop_length(route).round()
   "{strokes}, {hops} px of hops, {circles}, within {pixels(fit.worst_miss(targets))} at all {targets.size} samples"
 }
 
-fn shortfall(targets: [Point], fit: Fit, tolerance: F64) -> Text {
+fn shortfall(drawing: Drawing, tolerance: F64) -> Text {
+  (targets, fit) = (drawing.sampled.points, drawing.fit)
   excess = pixels(fit.worst_miss(targets) - tolerance)
   "short of the {tolerance} px tolerance at {fit.missed} of {targets.size} samples, by up to {excess}"
 }
