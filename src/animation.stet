@@ -27,6 +27,23 @@ const most_circles_shown = 200
 pub data Style { loop_time: Duration, zoom: F64? = none }
 
 pub fn render(fit: Fit, runs: [Run], style: Style) -> Text {
+  // The ink and the lens follow the fit's trace, which ends where it began, and the wheels are the
+  // fit's circles.
+  claim before ink(trace, inked) { is_closed_trace(trace, fit) and inked == runs }
+  claim before drawing(lines, inked, sample_count, _) {
+    any ink returned made { identical(lines, made[..]) }
+      and inked == runs
+      and sample_count == fit.trace.size
+  }
+
+  claim before lens(trace, _, zoom, _) {
+    is_closed_trace(trace, fit) and identical(some(zoom), style.zoom)
+  }
+
+  claim before joints(circles) { identical(circles, fit.chain.circles[..]) }
+  claim before wheels(kept, _) { identical(kept, fit.chain) }
+  claim drawing returned _ and joints returned _ and (lens returned _) == (style.zoom is not none)
+
   timing = "dur='{number(style.loop_time.float_seconds(), 6)}s' repeatCount='indefinite'"
 
   // The loop ends where it began.
@@ -52,6 +69,12 @@ pub fn render(fit: Fit, runs: [Run], style: Style) -> Text {
     {magnified}</svg>
 
     """
+}
+
+spec fn is_closed_trace(trace: [Point], fit: Fit) -> Bool {
+  trace.size == fit.trace.size + 1
+    and identical(trace[..fit.trace.size], fit.trace[..])
+    and identical(trace[fit.trace.size], trace[0])
 }
 
 // Returns the parts of the trace where the pen is down.

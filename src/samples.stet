@@ -22,6 +22,9 @@ pub data Run { first: Size, last: Size }
 pub data Samples { points: List<Point>, runs: List<Run>, stray: F64 }
 
 pub fn sample(tour: [Stroke], tolerance: F64) -> Samples {
+  // The pen is lifted for every hop, and only a lone loop has none.
+  claim lifts_for_hops(result, tour) or (tour is [only] and only.is_loop() and is_one_lap(result))
+
   // No detail that the tolerance calls for is lost between two samples.
   claim result.stray <= tolerance or result.stray <= finest_detail
 
@@ -72,12 +75,7 @@ fn is_smooth(line: Stroke) -> Bool {
 fn sample_with_hops(tour: [Stroke], fineness: Int) -> Samples {
   require tour.size > 0
 
-  // The pen is down once for each stroke, over that stroke's samples and none of a hop's.
-  claim result.runs.size == tour.size
-  claim every i in 0..tour.size { is_run_of(result.points, result.runs[i], tour[i]) }
-
-  // It's lifted between one stroke and the next.
-  claim every i in 1..tour.size { result.runs[i - 1].last < result.runs[i].first }
+  claim lifts_for_hops(result, tour)
 
   var needs = List<Int>()
   for i, stroke in tour {
@@ -100,6 +98,18 @@ fn sample_with_hops(tour: [Stroke], fineness: Int) -> Samples {
   }
 
   Samples { points, runs, stray }
+}
+
+// The pen is down once for each stroke, over that stroke's samples and none of a hop's, and it's
+// lifted between one stroke and the next.
+spec fn lifts_for_hops(samples: Samples, tour: [Stroke]) -> Bool {
+  samples.runs.size == tour.size
+    and every i in 0..tour.size { is_run_of(samples.points, samples.runs[i], tour[i]) }
+    and every i in 1..tour.size { samples.runs[i - 1].last < samples.runs[i].first }
+}
+
+spec fn is_one_lap(samples: Samples) -> Bool {
+  samples.runs is [run] and run.first == 0 and run.last == samples.points.size
 }
 
 spec fn is_run_of(points: [Point], run: Run, stroke: Stroke) -> Bool {
