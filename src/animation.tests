@@ -94,6 +94,18 @@ test "the lens shows what the stage does, magnified about the pen" (sketch: Sket
   }
 }
 
+test "the whole lens is in view, and magnifying doesn't thicken its lines" {
+  (_, _, film) = filmed([stroke([(0, 0), each((50, 0), (0, 600))])])
+  lens = film.lens else panic("expected a lens")
+  (line, center) = (lens.lines[0], lens.pen_at(none))
+  for way in [point(1.0, 0.0), point(-1.0, 0.0), point(0.0, 1.0), point(0.0, -1.0)] {
+    expect film.strength(line, center + way * 249.0, none) == 1.0
+    expect film.strength(line, center + way * 251.0, none) == 0.0
+  }
+
+  expect line.width().is_near(7.0, 1e-9) and lens.rims[0].width().is_near(1.2, 1e-9)
+}
+
 test "the pen and the finished ink are seen" (sketch: Sketch) {
   (_, _, film) = filmed(sketch.strokes())
   for view in film.views() {

@@ -46,6 +46,27 @@ test "a shortfall is reported, and the animation is still written" with scenario
   })
 }
 
+test "the report's figures are those of the wheels that were written" with scenarios {
+  with_tool(() => {
+    run = run_command("t.path -t 5 -n 9")
+    stage = player.load(run.stdout).stage
+    strokes: List<Stroke> = [stroke([(-300, -300), (300, -300)]), stroke([(0, -200), (0, 300)])]
+    targets = samples.sample(tour.join(strokes), 5.0).points
+    misses = List.filled_by(targets.size, i => {
+      geometry.distance(stage.pen_at(F64(i) / F64(targets.size)), targets[i])
+    })
+
+    worst = misses.max() else panic("there are samples")
+    hops = (300.0.hypot(100.0) + 300.0.hypot(600.0)).round()
+    expect run.exit_code == 1 and stage.rims.size == 9
+    expect run.stderr == """
+      epicycles: 2 strokes, {hops} px of hops, 9 circles, within {pixels(worst)} at all 512 samples
+      epicycles: short of the 5 px tolerance at {misses.count(miss => miss > 5.0)} of 512 samples, by up to {pixels(worst - 5.0)}
+
+      """
+  })
+}
+
 // A thorough run damages this input, which is why it has a little of everything.
 test "an SVG document is redrawn" with scenarios {
   document = """
