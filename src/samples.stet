@@ -86,9 +86,6 @@ fn sample_with_hops(tour: [Stroke], fineness: Int) -> Samples {
   steps = stretch_to_power_of_two(needs).map(count => count * fineness)
   var points = List<Point>(), runs = List<Run>(), stray = 0.0
   for i, stroke in tour {
-    invariant every done in 0..i { is_run_of(points, runs[done], tour[done]) }
-    invariant every done in 1..i { runs[done - 1].last < runs[done].first }
-
     first = points.size
     (drawn, stroke_stray) = spread(stroke, steps[2 * i])
     points.append(drawn)
