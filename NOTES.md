@@ -23,7 +23,7 @@
 - A line may be drawn from either end, and a loop from any of its points.
 - The pen slows for bends and stops at each stroke's ends, which takes far fewer circles. It keeps one speed only if the picture is a single smooth loop.
 - A sample's miss is measured to where the pen should be at that moment, and samples on hops count too.
-- Circles are written to 5 decimal places and measured as written, so a tolerance under about 0.001 px may fall short. Ink is written to 3.
+- Circles are written to 5 decimal places and measured as written, so a tolerance under about 0.005 px may fall short. Ink is written to 3.
 - Only the 200 largest circles show a rim and an arm. The rest still turn and carry the pen.
 - As a loop begins, the finished drawing fades to a faint guide. A viewer that doesn't animate shows it finished.
 - `--out` can't be the file that's named as the picture.
