@@ -26,4 +26,4 @@
 - Circles are written to 5 decimal places and measured as written, so a tolerance under about 0.005 px may fall short. Ink is written to 3.
 - Only the 200 largest circles show a rim and an arm. The rest still turn and carry the pen.
 - As a loop begins, the finished drawing fades to a faint guide. A viewer that doesn't animate shows it finished.
-- `--out` can't be the file that's named as the picture.
+- `--out` can't be the picture's own file, whether that's named or redirected with `<`. Through a pipe, the command can't tell.

@@ -137,6 +137,7 @@ fn write_animation(out: Path?, svg: Str) {
 fn read_picture(options: Options) -> List<Stroke> {
   // The strokes are those of the file that was named, or else of standard input.
   claim before io.reader_or_stdin(path) { identical(path, options.file?.path()) }
+  claim before io.open_stdin() { options.file?.path() is none }
   claim if succeeds {
     any io.Reader.read_all returned bytes {
       picture.parse(bytes.utf8_lossy()) returns parsed
@@ -146,12 +147,15 @@ fn read_picture(options: Options) -> List<Stroke> {
 
   source = options.file?.path()
   {
-    if source is some(path) and options.out is some(out) and io.is_same_file(path, out.path()) {
+    redirected = if source is none { io.open_stdin() } else { none }
+    if options.out is some(out) and is_picture(out.path(), source, redirected) {
       fail Failure { exit_code: bad_input, message: "--out would overwrite the picture" }
     }
 
+    input = if redirected is some(file) { file.reader() } else { io.reader_or_stdin(source) }
+
     // Only ASCII matters to a picture, so its titles and comments may be in an older encoding.
-    text = io.reader_or_stdin(source).read_all().utf8_lossy()
+    text = input.read_all().utf8_lossy()
     geometry.scale_to_picture(picture.parse(text))
   } catch e {
     message: Text = match e {
@@ -163,6 +167,16 @@ fn read_picture(options: Options) -> List<Stroke> {
 
     fail Failure { exit_code: bad_input, message }
   }
+}
+
+// The picture's file is either named, or redirected to standard input. A pipe doesn't say where its
+// text came from.
+fn is_picture(path: Path, named: Path?, redirected: io.File?) -> Bool {
+  if redirected is some(file) {
+    return io.stat(path) is some(stat) and stat.is_same_file(file.stat())
+  }
+
+  named is some(source) and io.is_same_file(source, path)
 }
 
 fn summary(drawing: Drawing) -> Text {
