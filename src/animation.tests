@@ -118,6 +118,22 @@ test "the pen and the finished ink are seen" (sketch: Sketch) {
   }
 }
 
+test "however short a line is, it's seen once it's drawn, and not before" (sketch: Sketch) {
+  // This trace is exact, so a dot has no length. Shrinking it rounds lines down to dots too.
+  size = each(1.0, 0.00005, 0.0)
+  sampled = samples.sample(sketch.strokes(), 1.0)
+  trace = sampled.points.map(p => p * size)
+  fit = Fit { chain: Chain { center: trace[0], circles: [] }, trace, missed: 0 }
+  film = player.load(render(fit, sampled.runs, Style { loop_time: 1s }))
+  for i, run in sampled.runs {
+    (before, after) = (F64(run.first) - 0.5, min(F64(run.last) + 0.5, F64(trace.size)))
+    (line, end) = (film.stage.lines[i], trace[run.last % trace.size])
+    expect run.first == 0 or film.strength(line, end, before / F64(trace.size)) == 0.0
+    expect film.strength(line, end, after / F64(trace.size)) == 1.0
+    expect film.strength(line, end, none) == 1.0
+  }
+}
+
 test "a viewer that doesn't animate shows the opening pose and the whole drawing" (sketch: Sketch) {
   (_, _, film) = filmed(sketch.strokes())
   for view in film.views() {

@@ -116,8 +116,8 @@ fn view_of(shapes: [Shape]) -> View {
   drawing = shapes.filter(shape => shape.is_inside("drawing"))
   wheels = shapes.filter(shape => shape.is_inside("wheels") and not shape.is_inside("pen"))
   View {
-    guides: drawing.filter(shape => shape.inherited("stroke-dasharray") is none),
-    lines: drawing.filter(shape => shape.inherited("stroke-dasharray") is not none),
+    guides: drawing.filter(shape => shape.animated("visibility", 0.0) is none),
+    lines: drawing.filter(shape => shape.animated("visibility", 0.0) is not none),
     rims: wheels.filter(shape => shape.name() == "circle"),
     arms: wheels.filter(shape => shape.name() != "circle"),
     pens: shapes.filter(shape => shape.is_inside("pen")),
@@ -238,8 +238,13 @@ pub fn Shape.width(self) -> F64 {
   number(@inherited("stroke-width") else "1") * if is_fixed { 1.0 } else { @scale() }
 }
 
+// A line with no length is only its caps, and Chromium leaves those out if it's dashed.
+fn Shape.can_show_dot(self) -> Bool {
+  @inherited("stroke-linecap") == "round" and @inherited("stroke-dasharray") is none
+}
+
 // Returns how opaque the shape's line looks where it passes this point of the screen. That's 0 if
-// it can't be seen there, for any reason but its dashes.
+// it can't be seen there, for any reason but how far its dash has slid.
 pub fn Film.strength(self, shape: Shape, p: Point, time: F64?) -> F64 {
   [left, top, width, height] = @view_box else panic("a viewBox has four numbers")
   background = @fills.last_where(fill => fill.encloses(p, time)) else return 0.0
@@ -253,7 +258,7 @@ pub fn Film.strength(self, shape: Shape, p: Point, time: F64?) -> F64 {
     and color != "none"
     and color != background.fill()
     and shape.width() >= 1.0
-    and (not is_dot or shape.inherited("stroke-linecap") == "round")
+    and (not is_dot or shape.can_show_dot())
   if not is_seen { return 0.0 }
 
   var opacity = number(shape.inherited("stroke-opacity") else "1")
