@@ -110,8 +110,15 @@ fn drawing(lines: [Stroke], runs: [Run], sample_count: Size, timing: Str) -> Tex
 // Shows a line as far as the pen has come, by sliding one long dash along it. It's hidden until the
 // pen lands, since even an empty dash would show its round cap.
 fn follow_pen(id: Size, line: Stroke, run: Run, sample_count: Size, timing: Str) -> Text {
+  lands_at = number(F64(run.first) / F64(sample_count), time_places)
+  landing = "<animate attributeName='visibility' calcMode='discrete' values='hidden;visible' keyTimes='0;{lands_at}' {timing}/>"
+
   // The dash slides along the line as it's written, and rounding adds up over its many pieces.
   written = Stroke { points: line.points.map(p => p.map(value => value.round_to(ink_places))) }
+
+  // A browser doesn't paint a dashed line that has no length.
+  if written.length() == 0.0 { return "<use href='#stroke{id}'>\n{landing}\n</use>" }
+
   dash = written.length().ceil() + 1.0
   var times: List<Text> = ["0"], offsets: List<Text> = ["{dash}"]
   for i, drawn in written.distances() {
@@ -122,7 +129,6 @@ fn follow_pen(id: Size, line: Stroke, run: Run, sample_count: Size, timing: Str)
   times.push("1")
   offsets.push(offsets[offsets.size - 1])
 
-  landing = "<animate attributeName='visibility' calcMode='discrete' values='hidden;visible' keyTimes='0;{times[1]}' {timing}/>"
   """
     <use href='#stroke{id}' stroke-dasharray='{dash}'>
     {landing}
