@@ -125,3 +125,14 @@ test "a drawing that falls short is no worse than its report says" with scenario
     expect redrawn.exit_code == 1 and redrawn.is_like(picture.parse(emblem), 1.0)
   })
 }
+
+test "the ink follows a shallow arc" with scenarios {
+  // This arc rises 1.3 pixels from its chord.
+  radius = 34400.0
+  arc = List
+    .filled_by(61, i => F64(10 * i - 300))
+    .map(x => point(x, -(radius * radius - x * x).sqrt()))
+  with_tool(
+    () => expect_likeness("M0 0A{radius} {radius} 0 0 1 600 0", [Stroke { points: arc }], 0.1)
+  )
+}
