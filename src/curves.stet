@@ -1,19 +1,19 @@
-// Cuts curves into straight pieces, which are too short to see even if the curve fills the picture.
+// Cuts curves into straight pieces, which stray by under 0.05 px even if a curve fills the picture.
 // Each list leaves out the curve's start, where the pen already is, and ends exactly at its end.
 import math { tau }
 import ./geometry { Point, direction, point }
 
-const pieces_per_bezier = 128
-const pieces_per_turn = 360
+// An arc of a small angle needs as many as any other, since it may be just as long.
+const pieces = 256
 
 pub fn cubic(from: Point, leaving: Point, arriving: Point, to: Point) -> List<Point> {
-  cut(pieces_per_bezier, to, t => {
+  cut(to, t => {
     quadratic_at(from, leaving, arriving, t).mix(quadratic_at(leaving, arriving, to, t), t)
   })
 }
 
 pub fn quadratic(from: Point, control: Point, to: Point) -> List<Point> {
-  cut(pieces_per_bezier, to, t => quadratic_at(from, control, to, t))
+  cut(to, t => quadratic_at(from, control, to, t))
 }
 
 fn quadratic_at(from: Point, control: Point, to: Point, t: F64) -> Point {
@@ -39,14 +39,15 @@ pub fn Arc.between(self, from: Point, to: Point) -> List<Point> {
 
   // The middle of the arc is a quarter turn from the chord's direction.
   start = half_chord.y.atan2(half_chord.x) - sense * (tau / 4.0 + angle / 2.0)
-  pieces = (angle / tau * F64(pieces_per_turn)).ceil().to_int() else panic("the angle is finite")
-  cut(pieces, to, t => {
-    offset = direction(start + sense * angle * t) - direction(start)
+  cut(to, t => {
+    // This is the chord from the start. Subtracting two directions would round a tiny one away.
+    half_swept = sense * angle * t / 2.0
+    offset = direction(start + half_swept).perpendicular() * 2.0 * half_swept.sin()
     from + (offset * radii).rotate(direction(@tilt.to_radians()))
   })
 }
 
-fn cut(pieces: Int, end: Point, point_at: fn(F64) -> Point) -> List<Point> {
+fn cut(end: Point, point_at: fn(F64) -> Point) -> List<Point> {
   var points = List<Point>()
   for i in 1..pieces { points.push(point_at(F64(i) / F64(pieces))) }
   points.push(end)
