@@ -39,6 +39,12 @@ test "only shapes that show are drawn" {
 
 expect parse("<svg><style>* \{ stroke: red }</style><circle r='1' fill='none'/></svg>").size == 1
 
+test "a style may have comments and priorities" {
+  expect parse("<svg><circle r='1' style='fill: none; /* rim */ stroke: red'/></svg>").size == 1
+  expect parse("<svg><circle r='1' style='visibility: visible !important'/></svg>").size == 1
+  expect parse("<svg><circle r='1' style='display: none !important'/></svg>").size == 0
+}
+
 fn complaint(text: Str) -> Text {
   _ = parse(text) catch scan.ParseError(e) { return "{e.line}:{e.column} {e.message}" }
   "none"
