@@ -45,6 +45,41 @@ test "a style may have comments and priorities" {
   expect parse("<svg><circle r='1' style='display: none !important'/></svg>").size == 0
 }
 
+fn is_drawn(group: Str, shape: Str) -> Bool {
+  parse("<svg><g {group}><circle r='1' {shape}/></g></svg>").size == 1
+}
+
+// Each has a group's attributes, a property of a shape in it, and values that show and hide that.
+const switches: List<(Text, Text, Text, Text)> = [
+  ("", "display", "inline", "none"),
+  ("", "display", "initial", "none"),
+  ("", "visibility", "unset", "collapse"),
+  ("visibility='hidden'", "visibility", "visible", "hidden"),
+  ("visibility='hidden'", "visibility", "initial", "inherit"),
+  ("", "fill", "url(#shade)", "none"),
+  ("fill='none'", "fill", "initial", "unset"),
+  ("fill='none'", "stroke", "currentColor", "revert"),
+  ("fill='none' stroke='red'", "stroke", "unset", "initial"),
+]
+
+test "the declaration that wins decides whether a shape is drawn, however it's spelled" {
+  (group, name, showing, hiding) = each(switches)
+  shows = each(true, false)
+  (winner, loser) = if shows { (showing, hiding) } else { (hiding, showing) }
+  expect is_drawn(group, "{name}=' {winner.upper_ascii()} '") == shows
+  expect is_drawn(group, "{name}='{winner}' style='{name}: ; /* ;{name}: {loser}; */'") == shows
+  for style in [
+    "{name}:{loser};{name}:{winner}",
+    "{name.upper_ascii()} :\n{winner.upper_ascii()};",
+    "/* a */ {name}: /* b; c */ {winner} /* d */",
+    "{name}: {winner}!important; {name}: {loser}",
+    "{name}: {loser} !important; {name}: {winner} ! IMPORTANT",
+    "{name}: {winner}; font-family: \"a;{name}:{loser};\"",
+  ] {
+    expect is_drawn(group, "{name}='{loser}' style='{style}'") == shows
+  }
+}
+
 fn complaint(text: Str) -> Text {
   _ = parse(text) catch scan.ParseError(e) { return "{e.line}:{e.column} {e.message}" }
   "none"
