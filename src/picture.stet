@@ -4,6 +4,7 @@ import scan
 import ./geometry { Stroke }
 import ./path_data
 import ./shapes { Unreadable }
+import ./styles { keyword, property }
 import ./transforms { Transform }
 
 pub fn parse(text: Str) -> List<Stroke> {
@@ -52,7 +53,7 @@ fn enter(parent: Scope, tag: Tag, edit strokes: List<Stroke>) -> Scope {
   is_root = parent.name == ""
   if is_root and tag.name != "svg" { fail Unreadable { message: "isn't inside an <svg>" } }
 
-  if not parent.draws_children or property(tag, "display") is some("none") {
+  if not parent.draws_children or keyword(tag, "display") is some("none") {
     return Scope { name: tag.name, draws_children: false }
   }
 
@@ -60,9 +61,9 @@ fn enter(parent: Scope, tag: Tag, edit strokes: List<Stroke>) -> Scope {
     name: tag.name,
     transform: parent.transform.after(own_transform(tag)),
     draws_children: is_root or tag.name == "g" or tag.name == "a",
-    is_visible: property(tag, "visibility").map(value => value == "visible") else parent.is_visible,
-    has_fill: property(tag, "fill").map(paint => paint != "none") else parent.has_fill,
-    has_stroke: property(tag, "stroke").map(paint => paint != "none") else parent.has_stroke,
+    is_visible: is_visible(tag) else parent.is_visible,
+    has_fill: has_paint(tag, "fill") else parent.has_fill,
+    has_stroke: has_paint(tag, "stroke") else parent.has_stroke,
   }
 
   if scope.draws_children { return scope }
@@ -88,13 +89,19 @@ fn own_transform(tag: Tag) -> Transform {
   }
 }
 
-// The last declaration in `style` wins over the others, and over an attribute.
-fn property(tag: Tag, name: Str) -> Str? {
-  var found = tag.get(name)
-  for declaration in (tag.get("style") else "").split(';') {
-    if declaration.cut(':') is (key, some(value)) and key.trim() == name { found = value }
+fn is_visible(tag: Tag) -> Bool? {
+  match try keyword(tag, "visibility") {
+    "visible" | "initial" => true
+    "hidden" | "collapse" => false
+    else => none
   }
+}
 
-  value = (try found).trim()
-  if value == "inherit" { none } else { value }
+// `paint` is "fill" or "stroke".
+fn has_paint(tag: Tag, paint: Str) -> Bool? {
+  match try keyword(tag, paint) {
+    "none" => false
+    "initial" => paint == "fill"
+    else => true
+  }
 }
