@@ -80,6 +80,11 @@ test "the declaration that wins decides whether a shape is drawn, however it's s
   }
 }
 
+test "an icon's transparent frame is left out" {
+  expect parse("<svg><rect width='24' height='24' opacity='0'/><path d='M2 2H9V9'/></svg>")
+    == [stroke([(2, 2), (9, 2), (9, 9)])]
+}
+
 fn complaint(text: Str) -> Text {
   _ = parse(text) catch scan.ParseError(e) { return "{e.line}:{e.column} {e.message}" }
   "none"
