@@ -60,6 +60,12 @@ const switches: List<(Text, Text, Text, Text)> = [
   ("fill='none'", "fill", "initial", "unset"),
   ("fill='none'", "stroke", "currentColor", "revert"),
   ("fill='none' stroke='red'", "stroke", "unset", "initial"),
+  ("", "opacity", "0.01", "0"),
+  ("", "fill", "#0001", "transparent"),
+  ("fill='none'", "stroke", "rgb(0, 0, 0)", "rgba(9, 9, 9, 0)"),
+  ("", "fill-opacity", "1%", "0%"),
+  ("fill-opacity='0'", "fill-opacity", "initial", "inherit"),
+  ("fill='none' stroke='red' stroke-opacity='0'", "stroke-opacity", ".5", "-1"),
 ]
 
 test "the declaration that wins decides whether a shape is drawn, however it's spelled" {
@@ -78,6 +84,21 @@ test "the declaration that wins decides whether a shape is drawn, however it's s
   ] {
     expect is_drawn(group, "{name}='{loser}' style='{style}'") == shows
   }
+}
+
+test "a shape is drawn just when its fill or its stroke can be seen" {
+  (fill, fill_opacity) = (each("none", "red"), each(0, 1))
+  (line, line_opacity) = (each("none", "red"), each(0, 1))
+  paints = "fill='{fill}' stroke='{line}'"
+  opacities = "fill-opacity='{fill_opacity}' stroke-opacity='{line_opacity}'"
+  shows = (fill == "red" and fill_opacity == 1) or (line == "red" and line_opacity == 1)
+  expect is_drawn(paints, opacities) == shows and is_drawn(opacities, paints) == shows
+}
+
+test "nothing shows in a group that's transparent or squashed flat" {
+  group = each("opacity='0'", "transform='scale(0)'", "transform='matrix(1 2 2 4 0 0)'")
+  expect not is_drawn(group, "opacity='1' visibility='visible' stroke='red'")
+  expect is_drawn("transform='scale(-0.001 0.001)'", "")
 }
 
 test "an icon's transparent frame is left out" {
