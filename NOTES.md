@@ -17,7 +17,7 @@
 
 ## Other rules that a user would notice
 - Each subpath is a stroke, and a filled shape gives its outline. One with no length is a dot.
-- Shapes that are hidden, are inside `<defs>`, or have neither fill nor stroke are left out.
+- Shapes that are hidden, wholly transparent, squashed flat by a transform or inside `<defs>`, or have neither fill nor stroke, are left out.
 - Colors, line widths, dashes, markers, clips, masks, the `viewBox` and style sheets are ignored. If there's a style sheet, a shape counts as stroked unless it or its group says otherwise.
 - A picture is refused, rather than partly drawn, if it shows `<text>`, `<use>`, `<image>`, `<switch>`, `<foreignObject>` or a nested `<svg>`, or has a `transform-origin`, or a shape measured in a unit other than px.
 - A line may be drawn from either end, and a loop from any of its points.

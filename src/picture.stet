@@ -4,7 +4,7 @@ import scan
 import ./geometry { Stroke }
 import ./path_data
 import ./shapes { Unreadable }
-import ./styles { keyword, property }
+import ./styles { Look, Paint, property }
 import ./transforms { Transform }
 
 pub fn parse(text: Str) -> List<Stroke> {
@@ -17,14 +17,12 @@ data Scope {
   name: Text = "",
   transform: Transform = Transform {},
   draws_children: Bool = true,
-  is_visible: Bool = true,
-  has_fill: Bool = true,
-  has_stroke: Bool = false,
+  look: Look = Look {},
 }
 
 fn parse_document(text: Str) -> List<Stroke> {
   // Style sheets aren't read, and one may give a stroke to any shape.
-  document = Scope { has_stroke: text.contains("<style") }
+  document = Scope { look: Look { stroke: Paint { has_color: text.contains("<style") } } }
   source = scan.new(text)
   var tokens = html.tokenizer(text), open = List<Scope>(), strokes = List<Stroke>()
   loop {
@@ -53,23 +51,23 @@ fn enter(parent: Scope, tag: Tag, edit strokes: List<Stroke>) -> Scope {
   is_root = parent.name == ""
   if is_root and tag.name != "svg" { fail Unreadable { message: "isn't inside an <svg>" } }
 
-  if not parent.draws_children or keyword(tag, "display") is some("none") {
-    return Scope { name: tag.name, draws_children: false }
-  }
+  hidden = Scope { name: tag.name, draws_children: false }
+  if not parent.draws_children or styles.hides_all(tag) { return hidden }
+
+  transform = own_transform(tag)
+  if transform.is_flat() { return hidden }
 
   scope = Scope {
     name: tag.name,
-    transform: parent.transform.after(own_transform(tag)),
+    transform: parent.transform.after(transform),
     draws_children: is_root or tag.name == "g" or tag.name == "a",
-    is_visible: is_visible(tag) else parent.is_visible,
-    has_fill: has_paint(tag, "fill") else parent.has_fill,
-    has_stroke: has_paint(tag, "stroke") else parent.has_stroke,
+    look: parent.look.inherited_by(tag),
   }
 
   if scope.draws_children { return scope }
 
   outline = shapes.outline(tag)
-  if scope.is_visible and (scope.has_fill or scope.has_stroke) {
+  if scope.look.shows() {
     for line in outline {
       strokes.push(Stroke { points: line.points.map(p => scope.transform.apply(p)) })
     }
@@ -86,22 +84,5 @@ fn own_transform(tag: Tag) -> Transform {
 
   transforms.parse(text) catch e {
     fail Unreadable { message: "has a mistake in its transform: {e.message}" }
-  }
-}
-
-fn is_visible(tag: Tag) -> Bool? {
-  match try keyword(tag, "visibility") {
-    "visible" | "initial" => true
-    "hidden" | "collapse" => false
-    else => none
-  }
-}
-
-// `paint` is "fill" or "stroke".
-fn has_paint(tag: Tag, paint: Str) -> Bool? {
-  match try keyword(tag, paint) {
-    "none" => false
-    "initial" => paint == "fill"
-    else => true
   }
 }

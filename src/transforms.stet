@@ -14,6 +14,9 @@ pub fn Transform.apply(self, p: Point) -> Point { @stretch(p) + @origin }
 
 fn Transform.stretch(self, p: Point) -> Point { @x_axis * p.x + @y_axis * p.y }
 
+// SVG doesn't paint what's squashed onto a line or a point.
+pub fn Transform.is_flat(self) -> Bool { @x_axis.perpendicular().dot(@y_axis) == 0.0 }
+
 // Returns the transform that applies `inner` first, and then this one.
 pub fn Transform.after(self, inner: Transform) -> Transform {
   Transform {
