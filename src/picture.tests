@@ -124,3 +124,8 @@ test "a picture is refused if part of it would be lost" {
   expect complaint("<svg><g></svg>") == "1:9 unexpected </svg>"
   expect complaint("<html></html>") == "1:1 <html> isn't inside an <svg>"
 }
+
+test "a shape with a namespace prefix is drawn" {
+  document = "<svg xmlns:svg='http://www.w3.org/2000/svg'><circle r='1'/><svg:circle r='2'/></svg>"
+  expect parse(document).size == 2
+}
