@@ -129,3 +129,71 @@ test "a shape with a namespace prefix is drawn" {
   document = "<svg xmlns:svg='http://www.w3.org/2000/svg'><circle r='1'/><svg:circle r='2'/></svg>"
   expect parse(document).size == 2
 }
+
+// Each has an element's name, and its geometry as CSS would give it.
+const measured: List<(Text, Text)> = [
+  ("circle", "cx: 1px; cy: 2px; r: 3px"),
+  ("ellipse", "cx: 1px; cy: 2px; rx: 3px; ry: 4px"),
+  ("rect", "x: 1px; y: 2px; width: 8px; height: 9px; rx: 3px; ry: 4px"),
+]
+
+fn as_attributes(style: Str) -> Text { style.replace(": ", "='").replace(";", "'") + "'" }
+
+fn each_shape() -> Text {
+  others: List<Text> = [
+    "path d='M0 0H5'",
+    "line x2='5'",
+    "polyline points='0 0 5 1'",
+    "polygon points='0 0 5 1 2 2'",
+  ]
+  each(others + measured.map(((name, style)) => "{name} {as_attributes(style)}"))
+}
+
+test "a prefix changes nothing that's drawn or refused" {
+  shape = each_shape()
+  expect parse("<s:svg><s:g><s:a><s:{shape}/></s:a></s:g><s:defs><{shape}/></s:defs></s:svg>")
+    == parse("<svg><{shape}/></svg>")
+  expect complaint("<svg><s:use/></svg>").contains("can't be drawn")
+}
+
+test "a shape's measurements may be in its style" {
+  (name, style) = each(measured)
+  expect parse("<svg><{name} r='7' rx='7' style='{style}'/></svg>")
+    == parse("<svg><{name} {as_attributes(style)}/></svg>")
+  expect parse("<svg><ellipse rx='7' ry='2' style='rx: auto'/></svg>")
+    == parse("<svg><circle r='2'/></svg>")
+}
+
+test "a style that would move or reshape a stroke is refused" {
+  (name, value) = each([
+    ("d", "path(\"M0 0V9\")"),
+    ("rotate", "45deg"),
+    ("scale", "2"),
+    ("translate", "5px"),
+    ("offset-path", "ray(9deg)"),
+  ])
+  expect complaint("<svg><path d='M0 0H5' style='{name}: {value}'/></svg>")
+    == "1:6 <path> has {name} in its style, which isn't supported"
+  expect is_drawn("", "style='{name}: none'")
+}
+
+expect complaint("<svg><g transform='scale(2)' style='transform-box: fill-box'/></svg>")
+  == "1:6 <g> has a transform-box, which isn't supported"
+
+test "an entity is refused wherever it could stand for part of the picture" {
+  (body, is_refused) = each([
+    ("&star;", true),  // HTML has an entity of this name too.
+    ("<g> a&st0;b </g>", true),
+    ("<circle r='1' style='&st0;'/>", true),
+    ("<g fill='&st0;'/>", true),
+    ("<g xmlns:x='&st0;' id='a&amp;b'>&#10;</g>", false),
+    ("<title>&st0;</title><defs><g fill='&st0;'>&star;</g></defs>", false),
+  ])
+  declarations = "<!DOCTYPE svg [<!ENTITY st0 'a'><!ENTITY\tstar \"<circle r='1'/>\">]>"
+  answer = complaint("{declarations}<svg xmlns='&st0;'>{body}</svg>")
+  expect if is_refused {
+    answer.ends_with("entity can't be read, so write it out")
+  } else {
+    answer == "none"
+  }
+}
