@@ -19,7 +19,7 @@
 - Each subpath is a stroke, and a filled shape gives its outline. One with no length is a dot.
 - Shapes that are hidden, wholly transparent, squashed flat by a transform or inside `<defs>`, or have neither fill nor stroke, are left out.
 - Colors, line widths, dashes, markers, clips, masks, the `viewBox` and style sheets are ignored. If there's a style sheet, a shape counts as stroked unless it or its group says otherwise.
-- A picture is refused, rather than partly drawn, if it shows `<text>`, `<use>`, `<image>`, `<switch>`, `<foreignObject>` or a nested `<svg>`, or has a `transform-origin`, or a shape measured in a unit other than px.
+- A picture is refused, rather than partly drawn, if it shows `<text>`, `<use>`, `<image>`, `<switch>`, `<foreignObject>` or a nested `<svg>`, or has a shape measured in a unit other than px. So is one with a `transform-origin` or `transform-box`, with `d`, `rotate`, `scale`, `translate` or `offset-path` in a `style`, or with an XML entity of its own in a shape or a group. A part that's hidden only by its `visibility` or its paint still counts for this.
 - A line may be drawn from either end, and a loop from any of its points.
 - The pen slows for bends and stops at each stroke's ends, which takes far fewer circles. It keeps one speed only if the picture is a single smooth loop.
 - A sample's miss is measured to where the pen should be at that moment, and samples on hops count too.

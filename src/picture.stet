@@ -24,10 +24,17 @@ fn parse_document(text: Str) -> List<Stroke> {
   // Style sheets aren't read, and one may give a stroke to any shape.
   document = Scope { look: Look { stroke: Paint { has_color: text.contains("<style") } } }
   source = scan.new(text)
+  entities = declared_entities(text)
   var tokens = html.tokenizer(text), open = List<Scope>(), strokes = List<Stroke>()
   loop {
     offset = tokens.position
-    match tokens.next() else break {
+    token = tokens.next() else break
+    is_drawn = (open.last() else document).draws_children and token is :start(_) | :text(_)
+    if is_drawn and uses_entity(text[offset..tokens.position], entities) {
+      fail source.error_at(offset, "an XML entity can't be read, so write it out")
+    }
+
+    match token {
       :start(tag) => {
         scope = enter(open.last() else document, tag, edit strokes) catch Unreadable(e) {
           fail source.error_at(offset, "<{tag.name}> {e.message}")
@@ -46,13 +53,36 @@ fn parse_document(text: Str) -> List<Stroke> {
   strokes
 }
 
+fn declared_entities(text: Str) -> Set<Text> {
+  var names = Set<Text>()
+  for declaration in text.split_text("<!ENTITY").list()[1..] {
+    if declaration.words().first() is some(name) { names.add(name) }
+  }
+
+  names
+}
+
+// An entity may stand for a shape or a style. Editors also use them for namespaces, where they're
+// harmless.
+fn uses_entity(markup: Str, names: Set<Text>) -> Bool {
+  markup.words().any(word => {
+    not word.starts_with("xmlns")
+      and word.split('&').list()[1..].any(rest => names.has(rest.cut(';').0))
+  })
+}
+
 // Adds an element's strokes, if it shows any.
 fn enter(parent: Scope, tag: Tag, edit strokes: List<Stroke>) -> Scope {
   is_root = parent.name == ""
-  if is_root and tag.name != "svg" { fail Unreadable { message: "isn't inside an <svg>" } }
+  kind = shapes.local_name(tag)
+  if is_root and kind != "svg" { fail Unreadable { message: "isn't inside an <svg>" } }
 
   hidden = Scope { name: tag.name, draws_children: false }
   if not parent.draws_children or styles.hides_all(tag) { return hidden }
+
+  if styles.unread_geometry(tag) is some(name) {
+    fail Unreadable { message: "has {name} in its style, which isn't supported" }
+  }
 
   transform = own_transform(tag)
   if transform.is_flat() { return hidden }
@@ -60,7 +90,7 @@ fn enter(parent: Scope, tag: Tag, edit strokes: List<Stroke>) -> Scope {
   scope = Scope {
     name: tag.name,
     transform: parent.transform.after(transform),
-    draws_children: is_root or tag.name == "g" or tag.name == "a",
+    draws_children: is_root or kind is "g" | "a",
     look: parent.look.inherited_by(tag),
   }
 
@@ -78,8 +108,10 @@ fn enter(parent: Scope, tag: Tag, edit strokes: List<Stroke>) -> Scope {
 
 fn own_transform(tag: Tag) -> Transform {
   text = property(tag, "transform") else return Transform {}
-  if property(tag, "transform-origin") is not none {
-    fail Unreadable { message: "has a transform-origin, which isn't supported" }
+  for name in ["transform-origin", "transform-box"] {
+    if property(tag, name) is not none {
+      fail Unreadable { message: "has a {name}, which isn't supported" }
+    }
   }
 
   transforms.parse(text) catch e {

@@ -3,13 +3,17 @@ import html { Tag }
 import scan
 import ./geometry { Stroke }
 import ./path_data
+import ./styles
 
 // What's wrong with an element. The message reads on from the element's name.
 pub data Unreadable { message: Text }
 
+// Editors write <svg:path> as well as <path>.
+pub fn local_name(tag: Tag) -> Str { tag.name.cut(':').1 else tag.name }
+
 // Elements that draw nothing, such as titles and definitions, have no strokes.
 pub fn outline(tag: Tag) -> List<Stroke> {
-  path: Text = match tag.name {
+  path: Text = match local_name(tag) {
     "path" => tag.get("d") else ""
     "line" => "M{length(tag, "x1")} {length(tag, "y1")} {length(tag, "x2")} {length(tag, "y2")}"
     "polyline" => through_points(tag, "")
@@ -74,8 +78,10 @@ fn radii(tag: Tag) -> (F64, F64) {
 fn length(tag: Tag, attribute: Str) -> F64 { given_length(tag, attribute) else 0.0 }
 
 fn given_length(tag: Tag, attribute: Str) -> F64? {
-  text = try tag.get(attribute)
-  number = text.trim().trim_suffix("px").to_float()
+  text = try styles.property(tag, attribute)
+  if text == "auto" { return none }
+
+  number = text.trim_suffix("px").to_float()
   if number is none {
     fail Unreadable { message: "needs a plain number for {attribute}" }
   }

@@ -50,6 +50,15 @@ fn is_zero(tag: Tag, opacity: Str) -> Bool? {
   (try property(tag, opacity)).trim_suffix("%").to_float() is some(amount) and amount <= 0.0
 }
 
+// Returns the name of a property that would move or reshape the element in a way that isn't read.
+pub fn unread_geometry(tag: Tag) -> Text? {
+  for name in ["d", "rotate", "scale", "translate", "offset-path"] {
+    if declared(tag, name) is some(value) and value != "none" { return name }
+  }
+
+  none
+}
+
 // `style` wins over an attribute. This is none if the element leaves the property to its parent, or
 // to SVG's default.
 pub fn property(tag: Tag, name: Str) -> Text? {
