@@ -24,17 +24,30 @@ pub fn through(targets: [Point]) -> Chain {
     result.circles[i - 1].radius >= result.circles[i].radius
   }
 
+  // Each motion that turns has one circle, unless that rounds to nothing, and there are no others.
+  claim every circle: Circle {
+    result.circles.count_of(circle)
+      == if circle.radius > 0.0 {
+        fourier.split(targets)[1..].map(as_circle).count_of(circle)
+      } else {
+        0
+      }
+  }
+
   motions = fourier.split(targets)
   center = motions[0].start
-  circles = motions[1..].map(motion => Circle {
-    turns: motion.turns,
-    radius: motion.start.length().round_to(places),
-    degrees: motion.start.y.atan2(motion.start.x).to_degrees().round_to(places),
-  })
-
+  circles = motions[1..].map(as_circle)
   Chain {
     center: point(center.x.round_to(places), center.y.round_to(places)),
     circles: circles.filter(circle => circle.radius > 0.0).sorted_by(circle => -circle.radius),
+  }
+}
+
+fn as_circle(motion: fourier.Motion) -> Circle {
+  Circle {
+    turns: motion.turns,
+    radius: motion.start.length().round_to(places),
+    degrees: motion.start.y.atan2(motion.start.x).to_degrees().round_to(places),
   }
 }
 

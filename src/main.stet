@@ -37,7 +37,7 @@ const fell_short: u8 = 1
 const bad_input: u8 = 2
 const output_lost: u8 = 3
 
-data Failure { exit_code: u8, message: Text }
+data Failure { exit_code: u8, message: Text } where exit_code > fell_short
 
 // Nothing is saved or printed but the animation, or the help.
 claim never uses files except [files.read, write_animation]
@@ -48,9 +48,12 @@ fn main() -> u8 {
     any cli.read<Options> returned asked { identical(options, asked) }
   }
 
-  // The exit code is the redrawing's, and a failure never exits with 0.
+  claim after cli.read<Options>(_, _, _, _, _) returned _ { redraw called }
+
+  // The exit code is the redrawing's, and a failure never passes for success or a shortfall.
   claim every redraw returned exit_code { result == exit_code }
   claim if result == 0 { redraw returned 0 or cli.report returned 0 }
+  claim if result == fell_short { redraw returned _ or cli.report returned _ }
 
   options = cli.read<Options>("epicycles") catch e { return cli.report(e) }
   redraw(options) catch failure { say(failure.exit_code, failure.message) }
@@ -124,7 +127,9 @@ fn draw(strokes: [Stroke], options: Options) -> Drawing {
 }
 
 fn write_animation(out: Path?, svg: Str) {
-  // The text goes whole to where it was sent, or this fails.
+  // The text goes whole to where it was sent, and nowhere else, or this fails.
+  claim never uses files except [io.save_or_print]
+  claim never uses Stdout except [io.save_or_print]
   claim succeeds == io.save_or_print returned _
   claim before io.save_or_print(path, _) { identical(path, out) }
   claim if succeeds and out is none { io.printed() == svg.bytes }
@@ -197,5 +202,7 @@ fn shortfall(drawing: Drawing, tolerance: F64) -> Text {
 fn pixels(length: F64) -> Text { "{(length * 1000.0).ceil() / 1000.0} px" }
 
 fn say(exit_code: u8, message: Str) -> u8 {
+  claim io.report(exit_code, "epicycles: {system.unquoted_line(message)}") called
+
   io.report(exit_code, "epicycles: {system.unquoted_line(message)}")
 }
