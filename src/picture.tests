@@ -197,3 +197,13 @@ test "an entity is refused wherever it could stand for part of the picture" {
     answer == "none"
   }
 }
+
+const scraps: List<Text> = [
+  "<", ">", "/>", "'", "é", "\r\n", "&", "&é;", "<!ENTITY é ", "<!--", "<![CDATA[", "]]>", "<g",
+  "</g>", "<p>", "<style>", " style='", "/*", "fill:", "!", "\\", "<circle r='1'",
+]
+
+// The tokenizer is meant for HTML, and its positions are used to cut the text.
+test "jumbled markup is refused without a crash" (picks: List<u8>) {
+  expect complaint("<svg>" + picks.map(pick => scraps[Int(pick) % scraps.size]).join("")) != "none"
+}
