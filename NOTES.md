@@ -3,7 +3,10 @@
 ## Open questions
 - **In what form do the strokes come?** SPEC.md doesn't say. An emblem is likely to be an SVG file, so the command reads that, or bare SVG path data.
 - **What is the tolerance measured in?** Here it's pixels, with the picture scaled to 600 along its longer side.
-- **Does the tolerance have to hold between samples too?** SPEC.md only asks for it at the samples. Here the ink may be up to twice as far off between them, as README.md explains. Holding it to the tolerance everywhere would take more circles.
+- **Does the tolerance have to hold between samples too?** SPEC.md only asks for it at the samples. Here the ink may be up to twice as far off between them, as README.md explains, and a thin spike has been seen 1.34 px from its ink at the default of 1. Holding it to the tolerance everywhere would take more circles.
+- **Should style sheets, clips and masks be read?** Here they're ignored without a word. So a layer that a class hides with `display: none`, as an editor may export it, is drawn, and so is what a clip cuts off. A shape with no fill is lost if only a class overrides its group's `stroke="none"`. The command could read simple class rules, or refuse such pictures.
+- **Should a background be left out?** Here a filled rectangle behind the emblem is drawn as a frame, or is refused if it's measured in percent.
+- **Does the pen need a limit on how far it swings off the ink between samples?** There's none, and README.md has the most that's been seen. A limit would take more points of ink, and so larger files.
 - **When can there be a shortfall?** SPEC.md sets no limit on circles, so there's none unless the user gives one. A drawing that falls short is still written.
 
 ## Rules that must always hold
@@ -16,9 +19,9 @@
 7. No detail that's larger than both the tolerance and 0.05 px is lost between two samples.
 
 ## Other rules that a user would notice
-- Each subpath is a stroke, and a filled shape gives its outline. One with no length is a dot.
+- Each subpath is a stroke, and a filled shape gives its outline, even if it has no area. One with no length is a dot.
 - Shapes that are hidden, wholly transparent, squashed flat by a transform or inside `<defs>`, or have neither fill nor stroke, are left out.
-- Colors, line widths, dashes, markers, clips, masks, the `viewBox` and style sheets are ignored. If there's a style sheet, a shape counts as stroked unless it or its group says otherwise.
+- Colors, line widths, dashes, markers, clips, masks, animations, namespaces, the `viewBox` and style sheets are ignored. So is an element that browsers don't know, such as Inkscape's `<flowRoot>`. If there's a style sheet, a shape counts as stroked unless it or its group says otherwise.
 - A picture is refused, rather than partly drawn, if it shows `<text>`, `<use>`, `<image>`, `<switch>`, `<foreignObject>` or a nested `<svg>`, or has a shape measured in a unit other than px. So is one with a `transform-origin` or `transform-box`, with `d`, `rotate`, `scale`, `translate` or `offset-path` in a `style`, or with an XML entity of its own in a shape or a group. A part that's hidden only by its `visibility` or its paint still counts for this.
 - A line may be drawn from either end, and a loop from any of its points.
 - The pen slows for bends and stops at each stroke's ends, which takes far fewer circles. It keeps one speed only if the picture is a single smooth loop.
@@ -26,4 +29,4 @@
 - Circles are written to 5 decimal places and measured as written, so a tolerance under about 0.005 px may fall short. Ink is written to 3.
 - Only the 200 largest circles show a rim and an arm. The rest still turn and carry the pen.
 - As a loop begins, the finished drawing fades to a faint guide. A viewer that doesn't animate shows it finished.
-- `--out` can't be the picture's own file, whether that's named or redirected with `<`. Through a pipe, the command can't tell.
+- `--out` can't be the picture's own file, whether that's named or redirected with `<`. Through a pipe or `<>`, the command can't tell.

@@ -113,7 +113,7 @@ test "the ink reaches every corner of a fine zigzag" with scenarios {
   with_tool(() => expect_likeness(path_data(strokes), strokes, 0.1))
 }
 
-// Of the pictures that were tried, this one's pen swings widest between samples, by 0.36 pixels.
+// The pen swings widest between samples on a fine zigzag, and on this one by 0.36 pixels.
 test "quick circles keep the pen near the ink between samples" with scenarios {
   input = path_data([sketches.zigzag(corners: 1201, pitch: 0.5, height: 0.9)])
   with_tool(() => redraw(input, "-t 0.5").expect_pen_at_ink(0.4))
