@@ -1,13 +1,8 @@
 # Notes
 
 ## Open questions
-- **In what form do the strokes come?** SPEC.md doesn't say. An emblem is likely to be an SVG file, so the command reads that, or bare SVG path data.
-- **What is the tolerance measured in?** Here it's pixels, with the picture scaled to 600 along its longer side.
-- **Does the tolerance have to hold between samples too?** SPEC.md only asks for it at the samples. Here the ink may be up to twice as far off between them, as README.md explains, and a thin spike has been seen 1.34 px from its ink at the default of 1. Holding it to the tolerance everywhere would take more circles.
 - **Should style sheets, clips and masks be read?** Here they're ignored without a word. So a layer that a class hides with `display: none`, as an editor may export it, is drawn, and so is what a clip cuts off. A shape with no fill is lost if only a class overrides its group's `stroke="none"`. The command could read simple class rules, or refuse such pictures.
 - **Should a background be left out?** Here a filled rectangle behind the emblem is drawn as a frame, or is refused if it's measured in percent.
-- **Does the pen need a limit on how far it swings off the ink between samples?** There's none, and README.md has the most that's been seen. A limit would take more points of ink, and so larger files.
-- **When can there be a shortfall?** SPEC.md sets no limit on circles, so there's none unless the user gives one. A drawing that falls short is still written.
 
 ## Rules that must always hold
 1. Each stroke is toured exactly once, from end to end.
@@ -19,6 +14,10 @@
 7. No detail that's larger than both the tolerance and 0.05 px is lost between two samples.
 
 ## Other rules that a user would notice
+- The picture is an SVG file, or bare SVG path data.
+- The tolerance is in pixels, with the picture scaled to 600 along its longer side. It holds at the samples, and the ink may be up to twice as far off between them.
+- There's no limit on how far the pen swings off the ink between samples.
+- There's no limit on circles unless the user gives one. A drawing that falls short is still written.
 - Each subpath is a stroke, and a filled shape gives its outline, even if it has no area. One with no length is a dot.
 - Shapes that are hidden, wholly transparent, squashed flat by a transform or inside `<defs>`, or have neither fill nor stroke, are left out.
 - Colors, line widths, dashes, markers, clips, masks, animations, namespaces, the `viewBox` and style sheets are ignored. So is an element that browsers don't know, such as Inkscape's `<flowRoot>`. If there's a style sheet, a shape counts as stroked unless it or its group says otherwise.
