@@ -129,6 +129,12 @@ test "a picture that can't be used is refused" with scenarios {
   })
 }
 
+const not_utf8 = "the picture is in UTF-16, so save it as UTF-8"
+
+test "a UTF-16 file is refused, with what to do about it" with scenarios {
+  with_tool(() => expect run_command("", input: [0xff, 0xfe, '<', 0]) == refusal(not_utf8))
+}
+
 test "an option that's out of range is refused" with scenarios {
   with_tool(() => {
     for (option, reason) in [
