@@ -135,6 +135,32 @@ test "a UTF-16 file is refused, with what to do about it" with scenarios {
   with_tool(() => expect run_command("", input: [0xff, 0xfe, '<', 0]) == refusal(not_utf8))
 }
 
+// Encodes characters up to U+FFFF.
+fn utf16(text: Str, is_big_endian: Bool) -> List<u8> {
+  var bytes = List<u8>()
+  for c in text.chars {
+    if is_big_endian { bytes.put_be16(u16(Int(c))) } else { bytes.put_le16(u16(Int(c))) }
+  }
+
+  bytes
+}
+
+test "a picture with a byte order mark is drawn, or else its encoding is blamed" with scenarios {
+  text = "\u{feff}" + each(letter_t, "<svg><title>π</title><circle r='1'/></svg>")
+  encoded = utf16(text, is_big_endian: each(true, false))
+  with_tool(() => {
+    scenarios.write_file("wide.svg", encoded)
+    expect run_command("wide.svg -o out.svg") == refusal(not_utf8) and read_file("out.svg") is none
+    expect run_command("", input: encoded) == refusal(not_utf8)
+    expect run_command("-t 9", input: text).exit_code == 0
+  })
+}
+
+test "a title may be in an older encoding" with scenarios {
+  document = concat(["<svg><title>", [0xff, 0xfe], "</title><circle r='1'/></svg>"])
+  with_tool(() => expect run_command("-t 9", input: document).exit_code == 0)
+}
+
 test "an option that's out of range is refused" with scenarios {
   with_tool(() => {
     for (option, reason) in [
