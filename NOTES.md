@@ -14,7 +14,7 @@
 7. No detail that's larger than both the tolerance and 0.05 px is lost between two samples.
 
 ## Other rules that a user would notice
-- The picture is an SVG file, or bare SVG path data.
+- The picture is an SVG file, or bare SVG path data. A file that starts with UTF-16's byte order mark is refused, with advice to save it as UTF-8.
 - The tolerance is in pixels, with the picture scaled to 600 along its longer side. It holds at the samples, and the ink may be up to twice as far off between them.
 - There's no limit on how far the pen swings off the ink between samples.
 - There's no limit on circles unless the user gives one. A drawing that falls short is still written.

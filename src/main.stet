@@ -159,9 +159,16 @@ fn read_picture(options: Options) -> List<Stroke> {
 
     input = if redirected is some(file) { file.reader() } else { io.reader_or_stdin(source) }
 
+    contents = input.read_all()
+    if contents is [0xff, 0xfe, ..] | [0xfe, 0xff, ..] {
+      fail Failure {
+        exit_code: bad_input,
+        message: "the picture is in UTF-16, so save it as UTF-8",
+      }
+    }
+
     // Only ASCII matters to a picture, so its titles and comments may be in an older encoding.
-    text = input.read_all().utf8_lossy()
-    geometry.scale_to_picture(picture.parse(text))
+    geometry.scale_to_picture(picture.parse(contents.utf8_lossy()))
   } catch e {
     message: Text = match e {
       Failure(failure) => failure.message
