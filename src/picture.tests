@@ -198,6 +198,11 @@ test "an entity is refused wherever it could stand for part of the picture" {
   }
 }
 
+test "an empty title or style may follow a paragraph in the metadata" {
+  empty = each("<title/>", "<style/>")
+  expect parse("<svg><metadata><p>x</p></metadata>{empty}<circle r='1'/></svg>").size == 1
+}
+
 const scraps: List<Text> = [
   "<", ">", "/>", "'", "é", "\r\n", "&", "&é;", "<!ENTITY é ", "<!--", "<![CDATA[", "]]>", "<g",
   "</g>", "<p>", "<style>", " style='", "/*", "fill:", "!", "\\", "<circle r='1'",
