@@ -203,6 +203,35 @@ test "an empty title or style may follow a paragraph in the metadata" {
   expect parse("<svg><metadata><p>x</p></metadata>{empty}<circle r='1'/></svg>").size == 1
 }
 
+// HTML has a special rule for each of these names, and XML has none.
+const special_names: List<Text> = [
+  "p", "br", "title", "desc", "style", "script", "textarea", "plaintext", "iframe", "xmp", "math",
+  "_note", "é",
+]
+
+test "a picture is drawn whatever elements its metadata has" {
+  (first, second) = (each(special_names), each(special_names))
+  aside = each(
+    "<metadata><{first}>x</{first}></metadata><{second}/>",
+    "<metadata><{first}><{second}/></{first}></metadata>",
+    "<metadata><{first}/></metadata><{second}><![CDATA[ > </{second}> ]]><line x2='9'/></{second}>",
+  )
+  expect parse("<svg>{aside}<line x2='1'/></svg>") == [stroke([(0, 0), (1, 0)])]
+}
+
+test "what XML doesn't count as markup isn't taken for it" {
+  inner = each(">", "> <g>", "> </svg>", "> <line x2='9'/>", "]> <g>", "' > <g>")
+  (prolog, aside) = each([
+    ("", "<![CDATA[{inner}]]>"),
+    ("", "<desc><![CDATA[{inner}]]></desc>"),
+    ("", "<!--{inner}-->"),
+    ("<?note {inner}?>", "<?note {inner}?>"),
+    ("<!DOCTYPE svg [<!ENTITY unused \"{inner}\">]>", ""),
+    ("<!DOCTYPE svg SYSTEM \"{inner}\" [<!--{inner}--><?note {inner}?>]>", ""),
+  ])
+  expect parse("{prolog}<svg>{aside}<line x2='1'/></svg>") == [stroke([(0, 0), (1, 0)])]
+}
+
 const scraps: List<Text> = [
   "<", ">", "/>", "'", "é", "\r\n", "&", "&é;", "<!ENTITY é ", "<!--", "<![CDATA[", "]]>", "<g",
   "</g>", "<p>", "<style>", " style='", "/*", "fill:", "!", "\\", "<circle r='1'",
