@@ -6,6 +6,7 @@ import ./path_data
 import ./shapes { Unreadable }
 import ./styles { Look, Paint, property }
 import ./transforms { Transform }
+import ./xml_tokens
 
 pub fn parse(text: Str) -> List<Stroke> {
   body = text.trim_prefix("\u{feff}")
@@ -25,16 +26,15 @@ fn parse_document(text: Str) -> List<Stroke> {
   document = Scope { look: Look { stroke: Paint { has_color: text.contains("<style") } } }
   source = scan.new(text)
   entities = declared_entities(text)
-  var tokens = html.tokenizer(text), open = List<Scope>(), strokes = List<Stroke>()
-  loop {
-    offset = tokens.position
-    token = tokens.next() else break
-    is_drawn = (open.last() else document).draws_children and token is :start(_) | :text(_)
-    if is_drawn and uses_entity(text[offset..tokens.position], entities) {
+  var open = List<Scope>(), strokes = List<Stroke>()
+  for span in xml_tokens.split(text) {
+    offset = span.offset
+    is_drawn = (open.last() else document).draws_children and span.token is :start(_) | :text
+    if is_drawn and uses_entity(span.source, entities) {
       fail source.error_at(offset, "an XML entity can't be read, so write it out")
     }
 
-    match token {
+    match span.token {
       :start(tag) => {
         scope = enter(open.last() else document, tag, edit strokes) catch Unreadable(e) {
           fail source.error_at(offset, "<{tag.name}> {e.message}")
@@ -45,7 +45,7 @@ fn parse_document(text: Str) -> List<Stroke> {
       :end(name) => {
         if open.pop()?.name != some(name) { fail source.error_at(offset, "unexpected </{name}>") }
       }
-      :text(_) | :comment(_) => {}
+      :text | :cdata | :other => {}
     }
   }
 

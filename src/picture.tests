@@ -234,10 +234,11 @@ test "what XML doesn't count as markup isn't taken for it" {
 
 const scraps: List<Text> = [
   "<", ">", "/>", "'", "é", "\r\n", "&", "&é;", "<!ENTITY é ", "<!--", "<![CDATA[", "]]>", "<g",
-  "</g>", "<p>", "<style>", " style='", "/*", "fill:", "!", "\\", "<circle r='1'",
+  "</g>", "<p>", "<style>", " style='", "/*", "fill:", "!", "\\", "<circle r='1'", "<?", "?>",
+  "-->", "</",
 ]
 
-// The tokenizer is meant for HTML, and its positions are used to cut the text.
+// The positions that the tokenizer finds are used to cut the text.
 test "jumbled markup is refused without a crash" (picks: List<u8>) {
   expect complaint("<svg>" + picks.map(pick => scraps[Int(pick) % scraps.size]).join("")) != "none"
 }
