@@ -12,6 +12,7 @@
 5. Circles are added from largest to smallest, and none is added once the trace is close enough.
 6. What I see is what was measured: the ink is where the circles put the pen, and the magnified view stays on the pen.
 7. No detail that's larger than both the tolerance and 0.05 px is lost between two samples.
+8. An ignored clip or mask is always mentioned.
 
 ## Other rules that a user would notice
 - The picture is an SVG file, or bare SVG path data. A file that starts with UTF-16's byte order mark is refused, with advice to save it as UTF-8.
@@ -21,6 +22,7 @@
 - Each subpath is a stroke, and a filled shape gives its outline, even if it has no area. One with no length is a dot.
 - Shapes that are hidden, wholly transparent, squashed flat by a transform or inside `<defs>`, or have neither fill nor stroke, are left out.
 - Colors, line widths, dashes, markers, clips, masks, animations, namespaces, the `viewBox` and style sheets are ignored. So is an element that browsers don't know, such as Inkscape's `<flowRoot>`. If there's a style sheet, a shape counts as stroked unless it or its group says otherwise.
+- There's a warning if a shape that's drawn, or a group around it, has a `clip-path`, `mask` or `mask-image` other than `none`.
 - A picture is refused, rather than partly drawn, if it shows `<text>`, `<use>`, `<image>`, `<switch>`, `<foreignObject>` or a nested `<svg>`, or has a shape measured in a unit other than px. So is one with a `transform-origin` or `transform-box`, with `d`, `rotate`, `scale`, `translate` or `offset-path` in a `style`, or with an XML entity of its own in a shape or a group. A part that's hidden only by its `visibility` or its paint still counts for this.
 - A line may be drawn from either end, and a loop from any of its points.
 - The pen slows for bends and stops at each stroke's ends, which takes far fewer circles. It keeps one speed only if the picture is a single smooth loop.

@@ -105,7 +105,7 @@ test "each stroke of a sketch gets one line of ink, and nothing else gets any" (
 const emblem: Str = embed "../examples/emblem.svg"
 
 test "the emblem's ink follows its strokes" with scenarios {
-  with_tool(() => expect_likeness(emblem, picture.parse(emblem), each(5.0, 1.0, 0.25)))
+  with_tool(() => expect_likeness(emblem, picture.parse(emblem).strokes, each(5.0, 1.0, 0.25)))
 }
 
 test "the ink reaches every corner of a fine zigzag" with scenarios {
@@ -122,7 +122,7 @@ test "quick circles keep the pen near the ink between samples" with scenarios {
 test "a drawing that falls short is no worse than its report says" with scenarios {
   with_tool(() => {
     redrawn = redraw(emblem, "-n {each(0, 9, 99)}")
-    expect redrawn.exit_code == 1 and redrawn.is_like(picture.parse(emblem), 1.0)
+    expect redrawn.exit_code == 1 and redrawn.is_like(picture.parse(emblem).strokes, 1.0)
   })
 }
 

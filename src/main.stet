@@ -146,7 +146,7 @@ fn read_picture(options: Options) -> List<Stroke> {
   claim if succeeds {
     any io.Reader.read_all returned bytes {
       picture.parse(bytes.utf8_lossy()) returns parsed
-        and identical(result, geometry.scale_to_picture(parsed))
+        and identical(result, geometry.scale_to_picture(parsed.strokes))
     }
   }
 
@@ -168,7 +168,9 @@ fn read_picture(options: Options) -> List<Stroke> {
     }
 
     // Only ASCII matters to a picture, so its titles and comments may be in an older encoding.
-    geometry.scale_to_picture(picture.parse(contents.utf8_lossy()))
+    found = picture.parse(contents.utf8_lossy())
+    for notice in found.notices { _ = say(0, notice.message) }
+    geometry.scale_to_picture(found.strokes)
   } catch e {
     message: Text = match e {
       Failure(failure) => failure.message

@@ -79,6 +79,17 @@ test "an SVG document is redrawn" with scenarios {
   })
 }
 
+const clip_notice = "epicycles: clips and masks are ignored, so what they hide is drawn\n"
+
+test "a clip is mentioned before the report, and changes nothing else" with scenarios {
+  with_tool(() => {
+    options = each("-t 9", "-n 2")
+    plain = run_command("t.path {options}")
+    expect run_command(options, input: "<svg><path clip-path='url(#c)' d='{letter_t}'/></svg>")
+      == CommandResult { ..plain, stderr: clip_notice + plain.stderr }
+  })
+}
+
 const emblem: Str = embed "../examples/emblem.svg"
 
 test "slowing for corners keeps the emblem's chain short" with scenarios {

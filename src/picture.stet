@@ -8,9 +8,27 @@ import ./styles { Look, Paint, property }
 import ./transforms { Transform }
 import ./xml_tokens
 
-pub fn parse(text: Str) -> List<Stroke> {
+pub data Picture { strokes: List<Stroke>, notices: List<Notice> = [] }
+
+// A way in which the strokes may differ from what a browser shows.
+pub table Notice | message: Str {
+  ignored_clips  | "clips and masks are ignored, so what they hide is drawn"
+}
+
+pub fn parse(text: Str) -> Picture {
   body = text.trim_prefix("\u{feff}")
-  if body.trim_start().starts_with("<") { parse_document(body) } else { path_data.parse(body) }
+  if body.trim_start().starts_with("<") { return parse_document(body) }
+
+  Picture { strokes: path_data.parse(body) }
+}
+
+// An element that shows, with at least one stroke.
+data Shape { strokes: List<Stroke>, is_clipped: Bool }
+
+fn compose(shown: [Shape]) -> Picture {
+  var notices = List<Notice>()
+  if shown.any(shape => shape.is_clipped) { notices.push(:ignored_clips) }
+  Picture { strokes: shown.flat_map(shape => shape.strokes), notices }
 }
 
 // An element that's open, with what its children inherit.
@@ -19,14 +37,15 @@ data Scope {
   transform: Transform = Transform {},
   draws_children: Bool = true,
   look: Look = Look {},
+  is_clipped: Bool = false,
 }
 
-fn parse_document(text: Str) -> List<Stroke> {
+fn parse_document(text: Str) -> Picture {
   // Style sheets aren't read, and one may give a stroke to any shape.
   document = Scope { look: Look { stroke: Paint { has_color: text.contains("<style") } } }
   source = scan.new(text)
   entities = declared_entities(text)
-  var open = List<Scope>(), strokes = List<Stroke>()
+  var open = List<Scope>(), shown = List<Shape>()
   for span in xml_tokens.split(text) {
     offset = span.offset
     is_drawn = (open.last() else document).draws_children and span.token is :start(_) | :text
@@ -36,7 +55,7 @@ fn parse_document(text: Str) -> List<Stroke> {
 
     match span.token {
       :start(tag) => {
-        scope = enter(open.last() else document, tag, edit strokes) catch Unreadable(e) {
+        scope = enter(open.last() else document, tag, edit shown) catch Unreadable(e) {
           fail source.error_at(offset, "<{tag.name}> {e.message}")
         }
 
@@ -50,7 +69,7 @@ fn parse_document(text: Str) -> List<Stroke> {
   }
 
   if open.last() is some(scope) { fail source.error_at(text.size, "expected </{scope.name}>") }
-  strokes
+  compose(shown)
 }
 
 fn declared_entities(text: Str) -> Set<Text> {
@@ -71,8 +90,8 @@ fn uses_entity(markup: Str, names: Set<Text>) -> Bool {
   })
 }
 
-// Adds an element's strokes, if it shows any.
-fn enter(parent: Scope, tag: Tag, edit strokes: List<Stroke>) -> Scope {
+// Adds an element to `shown`, if it's a shape that shows.
+fn enter(parent: Scope, tag: Tag, edit shown: List<Shape>) -> Scope {
   is_root = parent.name == ""
   kind = shapes.local_name(tag)
   if is_root and kind != "svg" { fail Unreadable { message: "isn't inside an <svg>" } }
@@ -92,15 +111,15 @@ fn enter(parent: Scope, tag: Tag, edit strokes: List<Stroke>) -> Scope {
     transform: parent.transform.after(transform),
     draws_children: is_root or kind is "g" | "a",
     look: parent.look.inherited_by(tag),
+    is_clipped: parent.is_clipped or styles.has_clip_or_mask(tag),
   }
 
   if scope.draws_children { return scope }
 
   outline = shapes.outline(tag)
-  if scope.look.shows() {
-    for line in outline {
-      strokes.push(Stroke { points: line.points.map(p => scope.transform.apply(p)) })
-    }
+  if scope.look.shows() and not outline.is_empty() {
+    strokes = outline.map(line => Stroke { points: line.points.map(p => scope.transform.apply(p)) })
+    shown.push(Shape { strokes, is_clipped: scope.is_clipped })
   }
 
   scope

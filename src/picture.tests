@@ -1,6 +1,8 @@
 import ./sketches { stroke }
 
-expect parse("\u{feff} M0 0H1") == [stroke([(0, 0), (1, 0)])]
+fn strokes_of(text: Str) -> List<Stroke> { parse(text).strokes }
+
+expect strokes_of("\u{feff} M0 0H1") == [stroke([(0, 0), (1, 0)])]
 
 test "an editor's file is read, with its groups' transforms" {
   document = """
@@ -18,7 +20,7 @@ test "an editor's file is read, with its groups' transforms" {
       <line y2="7"/>
     </svg>
     """
-  expect parse(document)
+  expect strokes_of(document)
     == [stroke([(12, 20), (14, 20)]), stroke([(10, 20), (10, 25)]), stroke([(0, 0), (0, 7)])]
 }
 
@@ -34,19 +36,21 @@ test "only shapes that show are drawn" {
     ("fill='none' stroke='red'", "stroke='none'", 0),
     ("fill='none'", "fill='inherit'", 0),
   ])
-  expect parse("<svg><g {group}><circle r='1' {shape}/></g></svg>").size == count
+  expect strokes_of("<svg><g {group}><circle r='1' {shape}/></g></svg>").size == count
 }
 
-expect parse("<svg><style>* \{ stroke: red }</style><circle r='1' fill='none'/></svg>").size == 1
+expect strokes_of("<svg><style>* \{ stroke: red }</style><circle r='1' fill='none'/></svg>").size
+  == 1
 
 test "a style may have comments and priorities" {
-  expect parse("<svg><circle r='1' style='fill: none; /* rim */ stroke: red'/></svg>").size == 1
-  expect parse("<svg><circle r='1' style='visibility: visible !important'/></svg>").size == 1
-  expect parse("<svg><circle r='1' style='display: none !important'/></svg>").size == 0
+  expect strokes_of("<svg><circle r='1' style='fill: none; /* rim */ stroke: red'/></svg>").size
+    == 1
+  expect strokes_of("<svg><circle r='1' style='visibility: visible !important'/></svg>").size == 1
+  expect strokes_of("<svg><circle r='1' style='display: none !important'/></svg>").size == 0
 }
 
 fn is_drawn(group: Str, shape: Str) -> Bool {
-  parse("<svg><g {group}><circle r='1' {shape}/></g></svg>").size == 1
+  strokes_of("<svg><g {group}><circle r='1' {shape}/></g></svg>").size == 1
 }
 
 // Each has a group's attributes, a property of a shape in it, and values that show and hide that.
@@ -102,12 +106,33 @@ test "nothing shows in a group that's transparent or squashed flat" {
 }
 
 test "an icon's transparent frame is left out" {
-  expect parse("<svg><rect width='24' height='24' opacity='0'/><path d='M2 2H9V9'/></svg>")
+  expect strokes_of("<svg><rect width='24' height='24' opacity='0'/><path d='M2 2H9V9'/></svg>")
     == [stroke([(2, 2), (9, 2), (9, 9)])]
 }
 
+test "a clip or a mask is mentioned just when it's on or around a shape that's drawn" {
+  name = each("clip-path", "mask", "mask-image")
+  (value, clips) =
+    each([("url(#c)", true), ("circle(1px)", true), ("NONE", false), ("initial", false)])
+  clip = each("{name}='{value}'", "{name}='none' style='{name}: {value}'")
+  (body, is_around_shape) = each([
+    ("<circle r='1' {clip}/>", true),
+    ("<g {clip}><a><circle r='1' {name}='none'/></a></g>", true),
+    ("<circle r='1' {clip}/><circle r='2' {clip}/>", true),
+    ("<g {clip}/>", false),
+    ("<circle r='0' {clip}/>", false),
+    ("<g {clip}><circle r='1' fill='none'/><circle r='1' display='none'/></g>", false),
+    ("<defs><circle r='1' {clip}/></defs>", false),
+  ])
+  found = parse("<svg><clipPath id='c'><circle r='7'/></clipPath>{body}<line x2='1'/></svg>")
+  expect found.notices == if clips and is_around_shape { [:ignored_clips] } else { [] }
+  expect found.strokes == strokes_of("<svg>{body.replace(clip, "")}<line x2='1'/></svg>")
+}
+
+expect parse("<svg mask='url(#m)'><circle r='1'/></svg>").notices == [:ignored_clips]
+
 fn complaint(text: Str) -> Text {
-  _ = parse(text) catch scan.ParseError(e) { return "{e.line}:{e.column} {e.message}" }
+  _ = strokes_of(text) catch scan.ParseError(e) { return "{e.line}:{e.column} {e.message}" }
   "none"
 }
 
@@ -127,7 +152,7 @@ test "a picture is refused if part of it would be lost" {
 
 test "a shape with a namespace prefix is drawn" {
   document = "<svg xmlns:svg='http://www.w3.org/2000/svg'><circle r='1'/><svg:circle r='2'/></svg>"
-  expect parse(document).size == 2
+  expect strokes_of(document).size == 2
 }
 
 // Each has an element's name, and its geometry as CSS would give it.
@@ -151,17 +176,17 @@ fn each_shape() -> Text {
 
 test "a prefix changes nothing that's drawn or refused" {
   shape = each_shape()
-  expect parse("<s:svg><s:g><s:a><s:{shape}/></s:a></s:g><s:defs><{shape}/></s:defs></s:svg>")
-    == parse("<svg><{shape}/></svg>")
+  expect strokes_of("<s:svg><s:g><s:a><s:{shape}/></s:a></s:g><s:defs><{shape}/></s:defs></s:svg>")
+    == strokes_of("<svg><{shape}/></svg>")
   expect complaint("<svg><s:use/></svg>").contains("can't be drawn")
 }
 
 test "a shape's measurements may be in its style" {
   (name, style) = each(measured)
-  expect parse("<svg><{name} r='7' rx='7' style='{style}'/></svg>")
-    == parse("<svg><{name} {as_attributes(style)}/></svg>")
-  expect parse("<svg><ellipse rx='7' ry='2' style='rx: auto'/></svg>")
-    == parse("<svg><circle r='2'/></svg>")
+  expect strokes_of("<svg><{name} r='7' rx='7' style='{style}'/></svg>")
+    == strokes_of("<svg><{name} {as_attributes(style)}/></svg>")
+  expect strokes_of("<svg><ellipse rx='7' ry='2' style='rx: auto'/></svg>")
+    == strokes_of("<svg><circle r='2'/></svg>")
 }
 
 test "a style that would move or reshape a stroke is refused" {
@@ -200,7 +225,7 @@ test "an entity is refused wherever it could stand for part of the picture" {
 
 test "an empty title or style may follow a paragraph in the metadata" {
   empty = each("<title/>", "<style/>")
-  expect parse("<svg><metadata><p>x</p></metadata>{empty}<circle r='1'/></svg>").size == 1
+  expect strokes_of("<svg><metadata><p>x</p></metadata>{empty}<circle r='1'/></svg>").size == 1
 }
 
 // HTML has a special rule for each of these names, and XML has none.
@@ -216,7 +241,7 @@ test "a picture is drawn whatever elements its metadata has" {
     "<metadata><{first}><{second}/></{first}></metadata>",
     "<metadata><{first}/></metadata><{second}><![CDATA[ > </{second}> ]]><line x2='9'/></{second}>",
   )
-  expect parse("<svg>{aside}<line x2='1'/></svg>") == [stroke([(0, 0), (1, 0)])]
+  expect strokes_of("<svg>{aside}<line x2='1'/></svg>") == [stroke([(0, 0), (1, 0)])]
 }
 
 test "what XML doesn't count as markup isn't taken for it" {
@@ -229,7 +254,7 @@ test "what XML doesn't count as markup isn't taken for it" {
     ("<!DOCTYPE svg [<!ENTITY unused \"{inner}\">]>", ""),
     ("<!DOCTYPE svg SYSTEM \"{inner}\" [<!--{inner}--><?note {inner}?>]>", ""),
   ])
-  expect parse("{prolog}<svg>{aside}<line x2='1'/></svg>") == [stroke([(0, 0), (1, 0)])]
+  expect strokes_of("{prolog}<svg>{aside}<line x2='1'/></svg>") == [stroke([(0, 0), (1, 0)])]
 }
 
 const scraps: List<Text> = [

@@ -8,6 +8,12 @@ pub fn hides_all(tag: Tag) -> Bool {
   keyword(tag, "display") is some("none") or is_zero(tag, "opacity") is some(true)
 }
 
+pub fn has_clip_or_mask(tag: Tag) -> Bool {
+  ["clip-path", "mask", "mask-image"].any(name => {
+    keyword(tag, name) is some(value) and value is not "none" | "initial"
+  })
+}
+
 // The properties that a child inherits, and may override.
 pub data Look {
   is_visible: Bool = true,
