@@ -1,10 +1,9 @@
 // Reads a picture's strokes from an SVG document, or from bare path data.
-import html { Tag }
 import scan
 import ./geometry { Stroke }
 import ./path_data
 import ./shapes { Unreadable }
-import ./styles { Look, Paint, property }
+import ./styles { Element, Look, Paint, property }
 import ./transforms { Transform }
 import ./xml_tokens
 
@@ -55,7 +54,7 @@ fn parse_document(text: Str) -> Picture {
 
     match span.token {
       :start(tag) => {
-        scope = enter(open.last() else document, tag, edit shown) catch Unreadable(e) {
+        scope = enter(open.last() else document, Element(tag), edit shown) catch Unreadable(e) {
           fail source.error_at(offset, "<{tag.name}> {e.message}")
         }
 
@@ -91,32 +90,32 @@ fn uses_entity(markup: Str, names: Set<Text>) -> Bool {
 }
 
 // Adds an element to `shown`, if it's a shape that shows.
-fn enter(parent: Scope, tag: Tag, edit shown: List<Shape>) -> Scope {
+fn enter(parent: Scope, element: Element, edit shown: List<Shape>) -> Scope {
   is_root = parent.name == ""
-  kind = shapes.local_name(tag)
+  kind = shapes.local_name(element.tag)
   if is_root and kind != "svg" { fail Unreadable { message: "isn't inside an <svg>" } }
 
-  hidden = Scope { name: tag.name, draws_children: false }
-  if not parent.draws_children or styles.hides_all(tag) { return hidden }
+  hidden = Scope { name: element.tag.name, draws_children: false }
+  if not parent.draws_children or styles.hides_all(element) { return hidden }
 
-  if styles.unread_geometry(tag) is some(name) {
+  if styles.unread_geometry(element) is some(name) {
     fail Unreadable { message: "has {name} in its style, which isn't supported" }
   }
 
-  transform = own_transform(tag)
+  transform = own_transform(element)
   if transform.is_flat() { return hidden }
 
   scope = Scope {
-    name: tag.name,
+    name: element.tag.name,
     transform: parent.transform.after(transform),
     draws_children: is_root or kind is "g" | "a",
-    look: parent.look.inherited_by(tag),
-    is_clipped: parent.is_clipped or styles.has_clip_or_mask(tag),
+    look: parent.look.inherited_by(element),
+    is_clipped: parent.is_clipped or styles.has_clip_or_mask(element),
   }
 
   if scope.draws_children { return scope }
 
-  outline = shapes.outline(tag)
+  outline = shapes.outline(element)
   if scope.look.shows() and not outline.is_empty() {
     strokes = outline.map(line => Stroke { points: line.points.map(p => scope.transform.apply(p)) })
     shown.push(Shape { strokes, is_clipped: scope.is_clipped })
@@ -125,10 +124,10 @@ fn enter(parent: Scope, tag: Tag, edit shown: List<Shape>) -> Scope {
   scope
 }
 
-fn own_transform(tag: Tag) -> Transform {
-  text = property(tag, "transform") else return Transform {}
+fn own_transform(element: Element) -> Transform {
+  text = property(element, "transform") else return Transform {}
   for name in ["transform-origin", "transform-box"] {
-    if property(tag, name) is not none {
+    if property(element, name) is not none {
       fail Unreadable { message: "has a {name}, which isn't supported" }
     }
   }

@@ -3,7 +3,7 @@ import html { Tag }
 import scan
 import ./geometry { Stroke }
 import ./path_data
-import ./styles
+import ./styles { Element }
 
 // What's wrong with an element. The message reads on from the element's name.
 pub data Unreadable { message: Text }
@@ -12,15 +12,15 @@ pub data Unreadable { message: Text }
 pub fn local_name(tag: Tag) -> Str { tag.name.cut(':').1 else tag.name }
 
 // Elements that draw nothing, such as titles and definitions, have no strokes.
-pub fn outline(tag: Tag) -> List<Stroke> {
-  path: Text = match local_name(tag) {
-    "path" => tag.get("d") else ""
-    "line" => "M{length(tag, "x1")} {length(tag, "y1")} {length(tag, "x2")} {length(tag, "y2")}"
-    "polyline" => through_points(tag, "")
-    "polygon" => through_points(tag, "Z")
-    "circle" => ellipse(tag, (length(tag, "r"), length(tag, "r")))
-    "ellipse" => ellipse(tag, radii(tag))
-    "rect" => rectangle(tag)
+pub fn outline(element: Element) -> List<Stroke> {
+  path: Text = match local_name(element.tag) {
+    "path" => element.tag.get("d") else ""
+    "line" => "M{length(element, "x1")} {length(element, "y1")} {length(element, "x2")} {length(element, "y2")}"
+    "polyline" => through_points(element, "")
+    "polygon" => through_points(element, "Z")
+    "circle" => ellipse(element, (length(element, "r"), length(element, "r")))
+    "ellipse" => ellipse(element, radii(element))
+    "rect" => rectangle(element)
 
     // Passing over these would lose part of the picture without a word.
     "text" | "use" | "image" | "svg" | "switch" | "foreignobject" => {
@@ -34,27 +34,27 @@ pub fn outline(tag: Tag) -> List<Stroke> {
   }
 }
 
-fn through_points(tag: Tag, ending: Str) -> Text {
-  points = tag.get("points") else ""
+fn through_points(element: Element, ending: Str) -> Text {
+  points = element.tag.get("points") else ""
   if points.is_blank() { "" } else { "M{points}{ending}" }
 }
 
-fn ellipse(tag: Tag, size: (F64, F64)) -> Text {
+fn ellipse(element: Element, size: (F64, F64)) -> Text {
   (rx, ry) = size
   if rx <= 0.0 or ry <= 0.0 { return "" }
 
-  (x, y) = (length(tag, "cx"), length(tag, "cy"))
+  (x, y) = (length(element, "cx"), length(element, "cy"))
   half = "A{rx} {ry} 0 0 1"
   "M{x + rx} {y} {half} {x - rx} {y} {half} {x + rx} {y}"
 }
 
-fn rectangle(tag: Tag) -> Text {
-  (width, height) = (length(tag, "width"), length(tag, "height"))
+fn rectangle(element: Element) -> Text {
+  (width, height) = (length(element, "width"), length(element, "height"))
   if width <= 0.0 or height <= 0.0 { return "" }
 
-  (left, top) = (length(tag, "x"), length(tag, "y"))
+  (left, top) = (length(element, "x"), length(element, "y"))
   (right, bottom) = (left + width, top + height)
-  wanted = radii(tag)
+  wanted = radii(element)
   (rx, ry) = (min(wanted.0, width / 2.0), min(wanted.1, height / 2.0))
   if rx <= 0.0 or ry <= 0.0 { return "M{left} {top} H{right} V{bottom} H{left} Z" }
 
@@ -69,16 +69,16 @@ fn rectangle(tag: Tag) -> Text {
 }
 
 // Either radius stands in for the other if that's missing.
-fn radii(tag: Tag) -> (F64, F64) {
-  (rx, ry) = (given_length(tag, "rx"), given_length(tag, "ry"))
+fn radii(element: Element) -> (F64, F64) {
+  (rx, ry) = (given_length(element, "rx"), given_length(element, "ry"))
   (rx else ry else 0.0, ry else rx else 0.0)
 }
 
 // In SVG, a length that's missing is 0.
-fn length(tag: Tag, attribute: Str) -> F64 { given_length(tag, attribute) else 0.0 }
+fn length(element: Element, attribute: Str) -> F64 { given_length(element, attribute) else 0.0 }
 
-fn given_length(tag: Tag, attribute: Str) -> F64? {
-  text = try styles.property(tag, attribute)
+fn given_length(element: Element, attribute: Str) -> F64? {
+  text = try styles.property(element, attribute)
   if text == "auto" { return none }
 
   number = text.trim_suffix("px").to_float()

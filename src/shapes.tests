@@ -4,7 +4,7 @@ import ./sketches { stroke }
 
 fn outline_of(element: Str) -> List<Stroke> {
   :start(tag) = html.tokens("<svg>{element}")[1] else panic("expected an element")
-  outline(tag)
+  outline(Element(tag))
 }
 
 test "straight shapes have exact corners" {
