@@ -79,6 +79,46 @@ test "an SVG document is redrawn" with scenarios {
   })
 }
 
+// Expects a picture that's 100 units square to be drawn, with a report that begins like this.
+fn expect_report(body: Str, beginning: Str) {
+  with_tool(() => {
+    run = run_command("-t 9", input: "<svg viewBox='0 0 100 100'>{body}</svg>")
+    expect run.exit_code == 0 and run.stderr.starts_with(beginning)
+  })
+}
+
+test "a layer that a class hides is left out" with scenarios {
+  body = `<style type="text/css">.st0{display:none;}.st1{display:inline;}`
+    + `.st2{fill:none;stroke:#000;}</style><g class="st0"><path class="st1 st2" d="M0 0L90 90"/></g>`
+    + `<path class="st2" d="M10 10H20"/><path class="st2" d="M10 15H20"/>`
+  expect_report(body, "epicycles: 2 strokes, 600 px of hops")
+}
+
+test "a line that only a class gives a stroke is drawn" with scenarios {
+  body = `<rect class="box" x="5" y="5" width="80" height="80"/><g fill="none" stroke="none">`
+    + `<path class="a" d="M10 10H20"/><path class="b" d="M10 12H20"/></g><defs><style>`
+    + `<![CDATA[ /* ink */ .a, g .b { stroke: black } .box { fill: none } ]]></style></defs>`
+  expect_report(body, "epicycles: 2 strokes, 240 px of hops")
+}
+
+test "a sheet's rules have CSS's priority" with scenarios {
+  body = `<style>#a{display:inline} .x{display:none} .y{visibility:hidden !important}`
+    + ` g.k > path{stroke:none}</style><g fill="none" stroke="black">`
+    + `<path id="a" class="x" d="M10 10H20"/><path class="x" display="inline" d="M10 30H20"/>`
+    + `<path class="x" style="display:inline" d="M10 11H20"/>`
+    + `<path class="y" style="visibility:visible" d="M10 40H20"/>`
+    + `<g class="k"><path d="M10 50H20"/></g></g>`
+  expect_report(body, "epicycles: 2 strokes, 120 px of hops")
+}
+
+const two_lines = `<path d="M10 10H20M10 15H20" fill="none" stroke="black"/>`
+const rule_notice = "epicycles: some style rules are ignored, so check the drawing\n"
+
+test "a rule that's skipped is mentioned" with scenarios {
+  body = `<style>@media print { path { display: none } }</style>` + two_lines
+  expect_report(body, "{rule_notice}epicycles: 2 strokes, 600 px of hops")
+}
+
 const clip_notice = "epicycles: clips and masks are ignored, so what they hide is drawn\n"
 
 test "a clip is mentioned before the report, and changes nothing else" with scenarios {
