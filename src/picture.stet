@@ -2,15 +2,18 @@
 import scan
 import ./geometry { Stroke }
 import ./path_data
+import ./selectors { Mark }
 import ./shapes { Unreadable }
-import ./styles { Element, Look, Paint, property }
+import ./sheets
+import ./styles { Element, Look, property }
 import ./transforms { Transform }
-import ./xml_tokens
+import ./xml_tokens { local_name }
 
 pub data Picture { strokes: List<Stroke>, notices: List<Notice> = [] }
 
 // A way in which the strokes may differ from what a browser shows.
 pub table Notice | message: Str {
+  skipped_rules  | "some style rules are ignored, so check the drawing"
   ignored_clips  | "clips and masks are ignored, so what they hide is drawn"
 }
 
@@ -24,8 +27,9 @@ pub fn parse(text: Str) -> Picture {
 // An element that shows, with at least one stroke.
 data Shape { strokes: List<Stroke>, is_clipped: Bool }
 
-fn compose(shown: [Shape]) -> Picture {
+fn compose(shown: [Shape], has_skipped_rules: Bool) -> Picture {
   var notices = List<Notice>()
+  if has_skipped_rules { notices.push(:skipped_rules) }
   if shown.any(shape => shape.is_clipped) { notices.push(:ignored_clips) }
   Picture { strokes: shown.flat_map(shape => shape.strokes), notices }
 }
@@ -40,21 +44,25 @@ data Scope {
 }
 
 fn parse_document(text: Str) -> Picture {
-  // Style sheets aren't read, and one may give a stroke to any shape.
-  document = Scope { look: Look { stroke: Paint { has_color: text.contains("<style") } } }
   source = scan.new(text)
   entities = declared_entities(text)
-  var open = List<Scope>(), shown = List<Shape>()
-  for span in xml_tokens.split(text) {
-    offset = span.offset
-    is_drawn = (open.last() else document).draws_children and span.token is :start(_) | :text
-    if is_drawn and uses_entity(span.source, entities) {
+  spans = xml_tokens.split(text)
+  sheet = sheets.gather(spans)
+  document = Scope {}
+  var open = List<Scope>(), path = List<Set<Mark>>(), shown = List<Shape>()
+  for span in spans {
+    (offset, parent) = (span.offset, open.last() else document)
+    is_read = parent.draws_children or local_name(parent.name) == "style"
+    if is_read and span.token is :start(_) | :text and uses_entity(span.source, entities) {
       fail source.error_at(offset, "an XML entity can't be read, so write it out")
     }
 
     match span.token {
       :start(tag) => {
-        scope = enter(open.last() else document, Element(tag), edit shown) catch Unreadable(e) {
+        path.truncate(open.size)
+        path.push(sheets.marks(span.written_name(), tag))
+        element = Element(tag, sheet.declarations_for(path))
+        scope = enter(parent, element, edit shown) catch Unreadable(e) {
           fail source.error_at(offset, "<{tag.name}> {e.message}")
         }
 
@@ -68,7 +76,7 @@ fn parse_document(text: Str) -> Picture {
   }
 
   if open.last() is some(scope) { fail source.error_at(text.size, "expected </{scope.name}>") }
-  compose(shown)
+  compose(shown, sheet.has_skipped_rules)
 }
 
 fn declared_entities(text: Str) -> Set<Text> {
@@ -92,7 +100,7 @@ fn uses_entity(markup: Str, names: Set<Text>) -> Bool {
 // Adds an element to `shown`, if it's a shape that shows.
 fn enter(parent: Scope, element: Element, edit shown: List<Shape>) -> Scope {
   is_root = parent.name == ""
-  kind = shapes.local_name(element.tag)
+  kind = local_name(element.tag.name)
   if is_root and kind != "svg" { fail Unreadable { message: "isn't inside an <svg>" } }
 
   hidden = Scope { name: element.tag.name, draws_children: false }

@@ -1,19 +1,16 @@
 // Turns one SVG element into the strokes of its outline.
-import html { Tag }
 import scan
 import ./geometry { Stroke }
 import ./path_data
 import ./styles { Element }
+import ./xml_tokens { local_name }
 
 // What's wrong with an element. The message reads on from the element's name.
 pub data Unreadable { message: Text }
 
-// Editors write <svg:path> as well as <path>.
-pub fn local_name(tag: Tag) -> Str { tag.name.cut(':').1 else tag.name }
-
 // Elements that draw nothing, such as titles and definitions, have no strokes.
 pub fn outline(element: Element) -> List<Stroke> {
-  path: Text = match local_name(element.tag) {
+  path: Text = match local_name(element.tag.name) {
     "path" => element.tag.get("d") else ""
     "line" => "M{length(element, "x1")} {length(element, "y1")} {length(element, "x2")} {length(element, "y2")}"
     "polyline" => through_points(element, "")

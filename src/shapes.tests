@@ -1,3 +1,4 @@
+import html
 import math { tau }
 import ./geometry { point }
 import ./sketches { stroke }

@@ -1,4 +1,4 @@
-// Reads an element's CSS properties from its attributes, and says whether they let it be seen.
+// Reads an element's CSS properties, and says whether they let it be seen.
 import colors
 import html { Tag }
 import html/css_syntax
@@ -9,11 +9,12 @@ pub data Element { tag: Tag, declarations: List<Declaration> }
 
 pub data Declaration { name: Text, value: Text, is_important: Bool }
 
-pub fn Element.new(tag: Tag) -> Element {
-  Element { tag, declarations: parse_declarations(tag.get("style") else "") }
+// An element's own style comes after the sheets'.
+pub fn Element.new(tag: Tag, from_sheets: [Declaration] = []) -> Element {
+  Element { tag, declarations: from_sheets + parse_declarations(tag.get("style") else "") }
 }
 
-fn parse_declarations(style: Str) -> List<Declaration> {
+pub fn parse_declarations(style: Str) -> List<Declaration> {
   css = css_syntax.strip_comments(style)
   css_syntax.split_outside(css, ";").filter_map(declaration => {
     (name, rest) = declaration.cut(':')

@@ -11,6 +11,23 @@ pub type Token = start(Tag) | end(Text) | text | cdata | other
 // A token, with where and how it's written.
 pub data Span { token: Token, offset: Size, source: Str }
 
+// Returns the text that a token stands for. Markup stands for none.
+pub fn Span.characters(self) -> Text {
+  match @token {
+    :text => html.unescape(@source)
+    :cdata => @source.trim_prefix("<![CDATA[").trim_suffix("]]>")
+    :start(_) | :end(_) | :other => ""
+  }
+}
+
+// Returns a start tag's name in its own case.
+pub fn Span.written_name(self) -> Str { @source[1..@source.find_in(name_ends) else @source.size] }
+
+const name_ends = ascii_set(" \t\r\n/>")
+
+// Editors write <svg:path> as well as <path>.
+pub fn local_name(name: Str) -> Str { name.cut(':').1 else name }
+
 pub fn split(document: Str) -> List<Span> {
   var input = scan.new(document), spans = List<Span>()
   while not input.is_at_end() {
