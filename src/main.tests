@@ -119,6 +119,19 @@ test "a rule that's skipped is mentioned" with scenarios {
   expect_report(body, "{rule_notice}epicycles: 2 strokes, 600 px of hops")
 }
 
+const background_notice = "epicycles: left out a background rectangle\n"
+
+test "a white rectangle behind the emblem is left out" with scenarios {
+  side = each("100", "100%")
+  body = "<rect width='{side}' height='{side}' fill='white'/>{two_lines}"
+  expect_report(body, "{background_notice}epicycles: 2 strokes, 600 px of hops")
+}
+
+test "a stroke keeps the frame" with scenarios {
+  body = "<rect width='100' height='100' fill='white' stroke='black'/>{two_lines}"
+  expect_report(body, "epicycles: 3 strokes,")
+}
+
 const clip_notice = "epicycles: clips and masks are ignored, so what they hide is drawn\n"
 
 test "a clip is mentioned before the report, and changes nothing else" with scenarios {
