@@ -134,6 +134,28 @@ test "a stroke keeps the frame" with scenarios {
 
 const clip_notice = "epicycles: clips and masks are ignored, so what they hide is drawn\n"
 
+test "each notice comes once, in order, before the report or a failure" with scenarios {
+  rect = "<rect width='100%' height='100%'/>"
+  clipped = "<g mask='url(#m)'>{two_lines}{two_lines}</g>"
+  document = "<svg width='9' height='9'>{rect}{clipped}<style>@a; @b;</style></svg>"
+  notices = rule_notice + background_notice + clip_notice
+  with_tool(() => {
+    options = each("-t 9", "-n 2", "-t 9 -o nowhere/t.svg")
+    plain = run_command(options, input: "<svg>{two_lines}{two_lines}</svg>")
+    expect run_command(options, input: document)
+      == CommandResult { ..plain, stderr: notices + plain.stderr }
+  })
+}
+
+test "a skipped rule is mentioned even if there's nothing to draw" with scenarios {
+  with_tool(() => {
+    expect run_command("", input: "<svg><style>@a;</style></svg>") == CommandResult {
+      exit_code: 2,
+      stderr: "{rule_notice}epicycles: the picture has no strokes\n",
+    }
+  })
+}
+
 test "a clip is mentioned before the report, and changes nothing else" with scenarios {
   with_tool(() => {
     options = each("-t 9", "-n 2")

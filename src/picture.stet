@@ -1,6 +1,7 @@
 // Reads a picture's strokes from an SVG document, or from bare path data.
 import scan
 import ./geometry { Stroke }
+import ./page { Page }
 import ./path_data
 import ./selectors { Mark }
 import ./shapes { Unreadable }
@@ -12,9 +13,10 @@ import ./xml_tokens { local_name }
 pub data Picture { strokes: List<Stroke>, notices: List<Notice> = [] }
 
 // A way in which the strokes may differ from what a browser shows.
-pub table Notice | message: Str {
-  skipped_rules  | "some style rules are ignored, so check the drawing"
-  ignored_clips  | "clips and masks are ignored, so what they hide is drawn"
+pub table Notice      | message: Str {
+  skipped_rules       | "some style rules are ignored, so check the drawing"
+  left_out_background | "left out a background rectangle"
+  ignored_clips       | "clips and masks are ignored, so what they hide is drawn"
 }
 
 pub fn parse(text: Str) -> Picture {
@@ -24,14 +26,18 @@ pub fn parse(text: Str) -> Picture {
   Picture { strokes: path_data.parse(body) }
 }
 
-// An element that shows, with at least one stroke.
-data Shape { strokes: List<Stroke>, is_clipped: Bool }
+// An element that shows, with at least one stroke. `fills_page` is for a plain rectangle with no
+// frame.
+data Shape { strokes: List<Stroke>, is_clipped: Bool, fills_page: Bool }
 
 fn compose(shown: [Shape], has_skipped_rules: Bool) -> Picture {
+  has_background = shown.size > 1 and shown[0].fills_page
+  drawn = if has_background { shown[1..] } else { shown }
   var notices = List<Notice>()
   if has_skipped_rules { notices.push(:skipped_rules) }
-  if shown.any(shape => shape.is_clipped) { notices.push(:ignored_clips) }
-  Picture { strokes: shown.flat_map(shape => shape.strokes), notices }
+  if has_background { notices.push(:left_out_background) }
+  if drawn.any(shape => shape.is_clipped) { notices.push(:ignored_clips) }
+  Picture { strokes: drawn.flat_map(shape => shape.strokes), notices }
 }
 
 // An element that's open, with what its children inherit.
@@ -41,6 +47,7 @@ data Scope {
   draws_children: Bool = true,
   look: Look = Look {},
   is_clipped: Bool = false,
+  page: Page? = none,
 }
 
 fn parse_document(text: Str) -> Picture {
@@ -119,14 +126,19 @@ fn enter(parent: Scope, element: Element, edit shown: List<Shape>) -> Scope {
     draws_children: is_root or kind is "g" | "a",
     look: parent.look.inherited_by(element),
     is_clipped: parent.is_clipped or styles.has_clip_or_mask(element),
+    page: if is_root { Page.of(element, transform) } else { parent.page },
   }
 
   if scope.draws_children { return scope }
 
-  outline = shapes.outline(element)
+  outline = shapes.outline(element, scope.page)
   if scope.look.shows() and not outline.is_empty() {
     strokes = outline.map(line => Stroke { points: line.points.map(p => scope.transform.apply(p)) })
-    shown.push(Shape { strokes, is_clipped: scope.is_clipped })
+    fills_page = shapes.is_square_cornered(element)
+      and scope.look.shows_only_fill()
+      and scope.page is some(page)
+      and page.is_covered_by(strokes[0])
+    shown.push(Shape { strokes, is_clipped: scope.is_clipped, fills_page })
   }
 
   scope

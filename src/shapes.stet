@@ -1,6 +1,7 @@
 // Turns one SVG element into the strokes of its outline.
 import scan
 import ./geometry { Stroke }
+import ./page { Page }
 import ./path_data
 import ./styles { Element }
 import ./xml_tokens { local_name }
@@ -9,7 +10,7 @@ import ./xml_tokens { local_name }
 pub data Unreadable { message: Text }
 
 // Elements that draw nothing, such as titles and definitions, have no strokes.
-pub fn outline(element: Element) -> List<Stroke> {
+pub fn outline(element: Element, page: Page?) -> List<Stroke> {
   path: Text = match local_name(element.tag.name) {
     "path" => element.tag.get("d") else ""
     "line" => "M{length(element, "x1")} {length(element, "y1")} {length(element, "x2")} {length(element, "y2")}"
@@ -17,7 +18,7 @@ pub fn outline(element: Element) -> List<Stroke> {
     "polygon" => through_points(element, "Z")
     "circle" => ellipse(element, (length(element, "r"), length(element, "r")))
     "ellipse" => ellipse(element, radii(element))
-    "rect" => rectangle(element)
+    "rect" => rectangle(element, page)
 
     // Passing over these would lose part of the picture without a word.
     "text" | "use" | "image" | "svg" | "switch" | "foreignobject" => {
@@ -45,16 +46,17 @@ fn ellipse(element: Element, size: (F64, F64)) -> Text {
   "M{x + rx} {y} {half} {x - rx} {y} {half} {x + rx} {y}"
 }
 
-fn rectangle(element: Element) -> Text {
-  (width, height) = (length(element, "width"), length(element, "height"))
+fn rectangle(element: Element, page: Page?) -> Text {
+  (across, down) = (page?.size.x, page?.size.y)
+  (width, height) = (length(element, "width", across), length(element, "height", down))
   if width <= 0.0 or height <= 0.0 { return "" }
 
-  (left, top) = (length(element, "x"), length(element, "y"))
+  (left, top) = (length(element, "x", across), length(element, "y", down))
   (right, bottom) = (left + width, top + height)
+  if is_square_cornered(element) { return "M{left} {top} H{right} V{bottom} H{left} Z" }
+
   wanted = radii(element)
   (rx, ry) = (min(wanted.0, width / 2.0), min(wanted.1, height / 2.0))
-  if rx <= 0.0 or ry <= 0.0 { return "M{left} {top} H{right} V{bottom} H{left} Z" }
-
   corner = "A{rx} {ry} 0 0 1"
   """
     M{left + rx} {top}
@@ -65,18 +67,32 @@ fn rectangle(element: Element) -> Text {
     """
 }
 
+// Returns whether an element is a <rect> whose corners aren't rounded.
+pub fn is_square_cornered(element: Element) -> Bool {
+  if local_name(element.tag.name) != "rect" { return false }
+
+  (rx, ry) = radii(element)
+  rx <= 0.0 or ry <= 0.0
+}
+
 // Either radius stands in for the other if that's missing.
 fn radii(element: Element) -> (F64, F64) {
   (rx, ry) = (given_length(element, "rx"), given_length(element, "ry"))
   (rx else ry else 0.0, ry else rx else 0.0)
 }
 
-// In SVG, a length that's missing is 0.
-fn length(element: Element, attribute: Str) -> F64 { given_length(element, attribute) else 0.0 }
+// In SVG, a length that's missing is 0. It may be a percentage of `whole`, if there is one.
+fn length(element: Element, attribute: Str, whole: F64? = none) -> F64 {
+  given_length(element, attribute, whole) else 0.0
+}
 
-fn given_length(element: Element, attribute: Str) -> F64? {
+fn given_length(element: Element, attribute: Str, whole: F64? = none) -> F64? {
   text = try styles.property(element, attribute)
   if text == "auto" { return none }
+
+  if whole is some(size) and text.strip_suffix("%")?.to_float() is some(percent) {
+    return percent * size / 100.0
+  }
 
   number = text.trim_suffix("px").to_float()
   if number is none {

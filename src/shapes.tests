@@ -5,7 +5,7 @@ import ./sketches { stroke }
 
 fn outline_of(element: Str) -> List<Stroke> {
   :start(tag) = html.tokens("<svg>{element}")[1] else panic("expected an element")
-  outline(Element(tag))
+  outline(Element(tag), page: none)
 }
 
 test "straight shapes have exact corners" {

@@ -45,13 +45,20 @@ pub data Look {
   is_visible: Bool = true,
   fill: Paint = Paint { has_color: true },
   stroke: Paint = Paint { has_color: false },
+  has_stroke_width: Bool = true,
 }
 
 pub data Paint { has_color: Bool, is_transparent: Bool = false }
 
 pub fn Look.shows(self) -> Bool { @is_visible and (@fill.shows() or @stroke.shows()) }
 
+pub fn Look.shows_only_fill(self) -> Bool {
+  @fill.shows() and not (@stroke.shows() and @has_stroke_width)
+}
+
 fn Paint.shows(self) -> Bool { @has_color and not @is_transparent }
+
+const units = ascii_set_where(c => c is 'a'..='z' | '%')
 
 pub fn Look.inherited_by(self, element: Element) -> Look {
   Look {
@@ -62,6 +69,10 @@ pub fn Look.inherited_by(self, element: Element) -> Look {
     },
     fill: @fill.inherited_by(element, "fill"),
     stroke: @stroke.inherited_by(element, "stroke"),
+    has_stroke_width: match keyword(element, "stroke-width") {
+      some(width) => width.trim_chars(units).to_float() != some(0.0)
+      none => @has_stroke_width
+    },
   }
 }
 
