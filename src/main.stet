@@ -7,7 +7,7 @@ import ./animation { Style }
 import ./chain { Fit }
 import ./fourier
 import ./geometry { Stroke }
-import ./picture
+import ./picture { Notice }
 import ./samples { Samples }
 import ./tour
 
@@ -150,6 +150,9 @@ fn read_picture(options: Options) -> List<Stroke> {
     }
   }
 
+  // All that the parser has to mention is said, even if the picture is then refused.
+  claim after picture.parse(_) returned parsed { mention(parsed.notices) called }
+
   source = options.file?.path()
   {
     redirected = if source is none { io.open_stdin() } else { none }
@@ -167,9 +170,9 @@ fn read_picture(options: Options) -> List<Stroke> {
       }
     }
 
-    // Only ASCII matters to a picture, so its titles and comments may be in an older encoding.
+    // A picture's shapes need only ASCII, so its titles and comments may be in an older encoding.
     found = picture.parse(contents.utf8_lossy())
-    for notice in found.notices { _ = say(0, notice.message) }
+    mention(found.notices)
     geometry.scale_to_picture(found.strokes)
   } catch e {
     message: Text = match e {
@@ -181,6 +184,13 @@ fn read_picture(options: Options) -> List<Stroke> {
 
     fail Failure { exit_code: bad_input, message }
   }
+}
+
+fn mention(notices: [Notice]) {
+  claim say.calls.size == notices.size
+  claim before say(_, message) { message == notices[say.calls.size].message }
+
+  for notice in notices { _ = say(0, notice.message) }
 }
 
 // The picture's file is either named, or redirected to standard input. A pipe doesn't say where its

@@ -31,6 +31,18 @@ pub fn parse(text: Str) -> Picture {
 data Shape { strokes: List<Stroke>, is_clipped: Bool, fills_page: Bool }
 
 fn compose(shown: [Shape], has_skipped_rules: Bool) -> Picture {
+  // Every shape that shows is drawn, unless a background is mentioned. Then only the first is
+  // missing, and that's one that fills the page behind some other.
+  spec first = if result.notices.has(:left_out_background) { 1 } else { 0 }
+  claim identical(result.strokes, shown[first..].flat_map(shape => shape.strokes))
+  claim (first == 1) == (shown.size > 1 and shown[0].fills_page)
+
+  // The others are mentioned just when they apply, and each notice comes once, in the table's
+  // order.
+  claim result.notices.has(:skipped_rules) == has_skipped_rules
+  claim result.notices.has(:ignored_clips) == shown[first..].any(shape => shape.is_clipped)
+  claim every i in 1..result.notices.size { Int(result.notices[i - 1]) < Int(result.notices[i]) }
+
   has_background = shown.size > 1 and shown[0].fills_page
   drawn = if has_background { shown[1..] } else { shown }
   var notices = List<Notice>()
