@@ -245,3 +245,33 @@ test "an entity is refused in a sheet, as it is in a style" {
     entity + `<svg><defs><style>line{fill:&paint;}</style></defs></svg>`
   ) fails scan.ParseError { message: "an XML entity can't be read, so write it out", .. }
 }
+
+const scraps: List<Text> = [
+  "\{",
+  "}",
+  ";",
+  ":",
+  "@",
+  ",",
+  ">",
+  " ",
+  ".",
+  "#",
+  "*",
+  "é",
+  "-",
+  "\\",
+  "'",
+  "(",
+  "/*",
+  "*/",
+  "!",
+  "k",
+  "line",
+  "color: red",
+]
+
+test "a jumbled sheet that hides nothing leaves the picture as it is" (picks: List<u8>) {
+  css = picks.map(pick => scraps[Int(pick) % scraps.size]).join("")
+  expect outcome("<style>{css}</style>{marked}").replace(mention, "[]") == outcome(marked)
+}
