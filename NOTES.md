@@ -2,6 +2,7 @@
 
 ## Open questions
 - **Should a `<style media="print">` be skipped, as an `@media` rule is?** Here every `<style>` is applied, as the owner asked, whatever its `media` or `type`.
+- **Should text be refused in a layer that's hidden only by `visibility` or its paint?** Here it is, so adding such a layer can get a picture refused. Text that's hidden by `display` or `opacity` is passed over.
 
 ## Rules that must always hold
 1. Each stroke is toured exactly once, from end to end.
