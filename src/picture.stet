@@ -20,6 +20,10 @@ pub table Notice      | message: Str {
 }
 
 pub fn parse(text: Str) -> Picture {
+  claim if succeeds {
+    every parse_document returned found { identical(result, found) }
+  }
+
   body = text.trim_prefix("\u{feff}")
   if body.trim_start().starts_with("<") { return parse_document(body) }
 
@@ -63,6 +67,15 @@ data Scope {
 }
 
 fn parse_document(text: Str) -> Picture {
+  // What's composed is what's returned, and no skipped rule is forgotten on the way.
+  claim if succeeds {
+    any compose returned found { identical(result, found) }
+  }
+
+  claim before compose(_, has_skipped_rules) {
+    any sheets.gather returned gathered { has_skipped_rules == gathered.has_skipped_rules }
+  }
+
   source = scan.new(text)
   entities = declared_entities(text)
   spans = xml_tokens.split(text)
