@@ -226,6 +226,32 @@ test "a rule that isn't read is skipped whole and mentioned, and its neighbors s
   expect outcome("<style>{sheet}</style>{kept}{marked}") == outcome(kept).replace("[]", mention)
 }
 
+test "a sheet for other media is skipped and mentioned, and the next one still applies" {
+  (media, applies) = each([
+    ("", true),
+    (" ", true),
+    ("all", true),
+    (" Screen ", true),
+    ("print", false),
+    ("screen, print", false),
+    ("screen and (min-width: 1px)", false),
+    ("not all", false),
+  ])
+  sheets = "<style media='{media}'>.k \{ display: none }</style><style>.off \{ fill: none }</style>"
+  expect outcome("{sheets}{kept}{marked}<line x2='3' class='off'/>")
+    == if applies { outcome(kept) } else { outcome(kept + marked).replace("[]", mention) }
+}
+
+test "nothing in a sheet for other media gets a picture refused" {
+  sheet = each(
+    `<style media='print'/>`,
+    `<style media='print'>line{fill:&paint;}</style>`,
+    `<style media='print'>line{rotate:9deg}</style>`,
+  )
+  found = picture.parse("<!DOCTYPE svg [<!ENTITY paint 'none'>]><svg>{sheet}{kept}</svg>")
+  expect found.strokes.size == 1 and found.notices == [:skipped_rules]
+}
+
 test "a sheet that's somewhere else is mentioned" {
   (prolog, link) = each([
     ("<?xml-stylesheet type='text/css' href='a.css'?>", ""),

@@ -119,6 +119,11 @@ test "a rule that's skipped is mentioned" with scenarios {
   expect_report(body, "{rule_notice}epicycles: 2 strokes, 600 px of hops")
 }
 
+test "a sheet for print is skipped, and that's mentioned" with scenarios {
+  body = `<style media="print">path{display:none}</style>` + two_lines
+  expect_report(body, "{rule_notice}epicycles: 2 strokes, 600 px of hops")
+}
+
 const background_notice = "epicycles: left out a background rectangle\n"
 
 test "a white rectangle behind the emblem is left out" with scenarios {

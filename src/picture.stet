@@ -61,6 +61,7 @@ data Scope {
   name: Text = "",
   transform: Transform = Transform {},
   draws_children: Bool = true,
+  is_sheet: Bool = false,
   look: Look = Look {},
   is_clipped: Bool = false,
   page: Page? = none,
@@ -84,7 +85,7 @@ fn parse_document(text: Str) -> Picture {
   var open = List<Scope>(), path = List<Set<Mark>>(), shown = List<Shape>()
   for span in spans {
     (offset, parent) = (span.offset, open.last() else document)
-    is_read = parent.draws_children or local_name(parent.name) == "style"
+    is_read = parent.draws_children or parent.is_sheet
     if is_read and span.token is :start(_) | :text and uses_entity(span.source, entities) {
       fail source.error_at(offset, "an XML entity can't be read, so write it out")
     }
@@ -98,7 +99,9 @@ fn parse_document(text: Str) -> Picture {
           fail source.error_at(offset, "<{tag.name}> {e.message}")
         }
 
-        if not tag.is_self_closing { open.push(scope) }
+        if not tag.is_self_closing {
+          open.push(Scope { ..scope, is_sheet: sheets.is_applied(tag) })
+        }
       }
       :end(name) => {
         if open.pop()?.name != some(name) { fail source.error_at(offset, "unexpected </{name}>") }

@@ -150,6 +150,11 @@ test "a picture is refused if part of it would be lost" {
   expect complaint("<html></html>") == "1:1 <html> isn't inside an <svg>"
 }
 
+test "text that only its visibility or its paint hides is refused" {
+  hiding = each("visibility='hidden'", "fill='none'", "fill-opacity='0'")
+  expect complaint("<svg><g {hiding}><text/></g></svg>").contains("<text> can't be drawn")
+}
+
 test "a shape with a namespace prefix is drawn" {
   document = "<svg xmlns:svg='http://www.w3.org/2000/svg'><circle r='1'/><svg:circle r='2'/></svg>"
   expect strokes_of(document).size == 2

@@ -19,14 +19,22 @@ pub type Sheet {
 data Entry { selector: Selector, specificity: (Int, Int, Int), block: Size }
 
 pub fn gather(spans: [Span]) -> Sheet {
-  var sheet = Sheet { has_skipped_rules: spans.any(is_outside_sheet) }
+  var sheet = Sheet { has_skipped_rules: spans.any(is_skipped_sheet) }
   for css in style_texts(spans) { sheet.add(css) }
   sheet
 }
 
-// A sheet may be linked, or be the value of an entity.
-fn is_outside_sheet(span: Span) -> Bool {
+// Returns whether a tag opens a <style> that's meant for a screen.
+pub fn is_applied(tag: Tag) -> Bool {
+  local_name(tag.name) == "style"
+    and (tag.get("media") else "").trim().lower_ascii() is "" | "all" | "screen"
+}
+
+// A sheet may be for other media, be linked, or be the value of an entity.
+fn is_skipped_sheet(span: Span) -> Bool {
   if span.token is :start(tag) {
+    if local_name(tag.name) == "style" { return not is_applied(tag) }
+
     relations = (tag.get("rel") else "").lower_ascii()
     return local_name(tag.name) == "link" and relations.words().has("stylesheet")
   }
@@ -36,12 +44,12 @@ fn is_outside_sheet(span: Span) -> Bool {
 }
 
 fn style_texts(spans: [Span]) -> List<Text> {
-  // An element that's open has the index of its text, if it's a <style>.
+  // An element that's open has the index of its text, if it's a <style> that's applied.
   var texts = List<Text>(), open = List<Size?>()
   for span in spans {
     match span.token {
       :start(tag) if tag.is_self_closing => {}
-      :start(tag) if local_name(tag.name) == "style" => {
+      :start(tag) if is_applied(tag) => {
         open.push(texts.size)
         texts.push("")
       }
