@@ -1,5 +1,6 @@
-// Reads a picture's strokes from an SVG document, or from bare path data.
+// Reads a picture's strokes and colors from an SVG document, or from bare path data.
 import scan
+import ./coloring { Coat, Coloring }
 import ./geometry { Stroke }
 import ./page { Page }
 import ./path_data
@@ -10,7 +11,13 @@ import ./styles { Element, Look, property }
 import ./transforms { Transform }
 import ./xml_tokens { local_name }
 
-pub data Picture { strokes: List<Stroke>, notices: List<Notice> = [] }
+pub data Picture {
+  strokes: List<Stroke>,
+  colorings: List<Coloring>,  // one for each shape, from the bottom one up
+  owners: List<Size>,         // for each stroke, its shape's position in `colorings`
+  background: Coat? = none,   // the fill of the rectangle that was left out
+  notices: List<Notice> = [],
+}
 
 // A way in which the strokes may differ from what a browser shows.
 pub table Notice      | message: Str {
@@ -27,12 +34,13 @@ pub fn parse(text: Str) -> Picture {
   body = text.trim_prefix("\u{feff}")
   if body.trim_start().starts_with("<") { return parse_document(body) }
 
-  Picture { strokes: path_data.parse(body) }
+  strokes = path_data.parse(body)
+  Picture { owners: List.filled(strokes.size, 0), strokes, colorings: [coloring.of_bare_path] }
 }
 
 // An element that shows, with at least one stroke. `fills_page` is for a plain rectangle with no
 // frame.
-data Shape { strokes: List<Stroke>, is_clipped: Bool, fills_page: Bool }
+data Shape { strokes: List<Stroke>, coloring: Coloring, is_clipped: Bool, fills_page: Bool }
 
 fn compose(shown: [Shape], has_skipped_rules: Bool) -> Picture {
   // Every shape that shows is drawn, unless a background is mentioned. Then only the first is
@@ -53,7 +61,19 @@ fn compose(shown: [Shape], has_skipped_rules: Bool) -> Picture {
   if has_skipped_rules { notices.push(:skipped_rules) }
   if has_background { notices.push(:left_out_background) }
   if drawn.any(shape => shape.is_clipped) { notices.push(:ignored_clips) }
-  Picture { strokes: drawn.flat_map(shape => shape.strokes), notices }
+  Picture {
+    strokes: drawn.flat_map(shape => shape.strokes),
+    colorings: drawn.map(shape => shape.coloring),
+    owners: owners(drawn),
+    background: if has_background { shown[0].coloring.fill } else { none },
+    notices,
+  }
+}
+
+fn owners(drawn: [Shape]) -> List<Size> {
+  var found = List<Size>()
+  for i, shape in drawn { found.grow_by(shape.strokes.size, i) }
+  found
 }
 
 // An element that's open, with what its children inherit.
@@ -166,7 +186,11 @@ fn enter(parent: Scope, element: Element, edit shown: List<Shape>) -> Scope {
       and scope.look.shows_only_fill()
       and scope.page is some(page)
       and page.is_covered_by(strokes[0])
-    shown.push(Shape { strokes, is_clipped: scope.is_clipped, fills_page })
+    var colored = scope.look.coloring(scope.transform.mean_scale())
+
+    // SVG never fills a <line>, though the pen's trace of one may have an inside.
+    if kind == "line" { colored.fill = none }
+    shown.push(Shape { strokes, coloring: colored, is_clipped: scope.is_clipped, fills_page })
   }
 
   scope

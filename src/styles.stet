@@ -1,7 +1,8 @@
-// Reads an element's CSS properties, and says whether they let it be seen.
-import colors
+// Reads an element's CSS properties, and says whether it can be seen, and in what colors.
+import colors { Color }
 import html { Tag }
 import html/css_syntax
+import ./coloring { Coat, Coloring, Line }
 
 // An element, with the CSS declarations that apply to it. Of two that are equally important, the
 // later one wins.
@@ -31,7 +32,7 @@ pub fn parse_declarations(style: Str) -> List<Declaration> {
 
 // Returns whether an element hides itself and all that's in it, whatever its children say.
 pub fn hides_all(element: Element) -> Bool {
-  keyword(element, "display") is some("none") or is_zero(element, "opacity") is some(true)
+  keyword(element, "display") is some("none") or opacity(element, "opacity") == some(0.0)
 }
 
 pub fn has_clip_or_mask(element: Element) -> Bool {
@@ -40,57 +41,131 @@ pub fn has_clip_or_mask(element: Element) -> Bool {
   })
 }
 
-// The properties that a child inherits, and may override.
+// What a child takes from the elements around it. A color or a width that can't be read is none.
 pub data Look {
   is_visible: Bool = true,
-  fill: Paint = Paint { has_color: true },
-  stroke: Paint = Paint { has_color: false },
-  has_stroke_width: Bool = true,
+  color: Color? = coloring.black,
+  fill: Paint = Paint { source: :solid(coloring.black) },
+  stroke: Paint = Paint { source: :nothing },
+  stroke_width: F64? = 1.0,
+  is_even_odd: Bool = false,
+  own_opacity: F64 = 1.0,
+  opacity: F64 = 1.0,  // the product of its own and those of all that's around it
 }
 
-pub data Paint { has_color: Bool, is_transparent: Bool = false }
+pub data Paint { source: Source, opacity: F64 = 1.0 }
+
+// currentColor is inherited as a word, so it means the `color` of the shape that's painted.
+pub type Source = nothing | solid(Color) | current_color | unreadable
 
 pub fn Look.shows(self) -> Bool { @is_visible and (@fill.shows() or @stroke.shows()) }
 
 pub fn Look.shows_only_fill(self) -> Bool {
-  @fill.shows() and not (@stroke.shows() and @has_stroke_width)
+  @fill.shows() and not (@stroke.shows() and @stroke_width != some(0.0))
 }
 
-fn Paint.shows(self) -> Bool { @has_color and not @is_transparent }
-
-const units = ascii_set_where(c => c is 'a'..='z' | '%')
+fn Paint.shows(self) -> Bool {
+  @opacity > 0.0 and match @source {
+    :nothing => false
+    :solid(color) => color.alpha() > 0
+    :current_color | :unreadable => true
+  }
+}
 
 pub fn Look.inherited_by(self, element: Element) -> Look {
+  inherits_opacity = written(element, "opacity")?.lower_ascii() is some("inherit")
+  own_opacity = if inherits_opacity { @own_opacity } else { opacity(element, "opacity") else 1.0 }
   Look {
     is_visible: match keyword(element, "visibility") {
       some("visible" | "initial") => true
       some("hidden" | "collapse") => false
       else => @is_visible
     },
+    color: match keyword(element, "color") {
+      none | some("currentcolor") => @color
+      some("initial") => coloring.black
+      some(color) => colors.parse(color)
+    },
     fill: @fill.inherited_by(element, "fill"),
     stroke: @stroke.inherited_by(element, "stroke"),
-    has_stroke_width: match keyword(element, "stroke-width") {
-      some(width) => width.trim_chars(units).to_float() != some(0.0)
-      none => @has_stroke_width
+    stroke_width: match keyword(element, "stroke-width") {
+      none => @stroke_width
+      some("initial") => 1.0
+      some(width) => parse_width(width)
     },
+    is_even_odd: match keyword(element, "fill-rule") {
+      some("evenodd") => true
+      some("nonzero" | "initial") => false
+      else => @is_even_odd
+    },
+    own_opacity,
+    opacity: @opacity * own_opacity,
   }
 }
 
 fn Paint.inherited_by(self, element: Element, name: Str) -> Paint {
   Paint {
-    has_color: match keyword(element, name) {
-      none => @has_color
-      some("none") => false
-      some("initial") => name == "fill"
-      some(paint) => not (colors.parse(paint) is some(color) and color.alpha() == 0)
+    source: match keyword(element, name) {
+      none => @source
+      some("initial") if name == "fill" => :solid(coloring.black)
+      some("none" | "initial") => :nothing
+      some("currentcolor") => :current_color
+      some(paint) => if colors.parse(paint) is some(color) { :solid(color) } else { :unreadable }
     },
-    is_transparent: is_zero(element, "{name}-opacity") else @is_transparent,
+    opacity: opacity(element, "{name}-opacity") else @opacity,
   }
 }
 
-// An opacity below 0 counts as 0.
-fn is_zero(element: Element, opacity: Str) -> Bool? {
-  (try property(element, opacity)).trim_suffix("%").to_float() is some(amount) and amount <= 0.0
+const units = ascii_set_where(c => c is 'a'..='z' | '%')
+
+// A width of 0 is the same in every unit.
+fn parse_width(text: Str) -> F64? {
+  if text.trim_chars(units).to_float() == some(0.0) { return 0.0 }
+
+  width = try text.trim_suffix("px").to_float()
+  if width > 0.0 { width } else { none }
+}
+
+// As in CSS, an opacity is kept from 0 to 1. One that can't be read counts as 1.
+fn opacity(element: Element, name: Str) -> F64? {
+  text = try property(element, name)
+  amount = text.trim_suffix("%").to_float() else return 1.0
+  (if text.ends_with("%") { amount / 100.0 } else { amount }).clamp(0.0, 1.0)
+}
+
+// `scale` is how much the shape's transforms widen a line.
+pub fn Look.coloring(self, scale: F64) -> Coloring {
+  (fill, stroke) = (@coat(@fill), @coat(@stroke))
+  var line: Line? = none
+  if stroke is some(coat) and coat.opacity > 0.0 and @stroke_width != some(0.0) {
+    line = Line {
+      coat: Coat { ..coat, is_guess: coat.is_guess or @stroke_width is none },
+      width: (@stroke_width else 1.0) * scale,
+    }
+  }
+
+  Coloring {
+    ink: (line?.coat else fill else stroke)?.color else coloring.black,
+    fill: if fill is some(coat) and coat.opacity > 0.0 { coat } else { none },
+    is_even_odd: @is_even_odd,
+    line,
+  }
+}
+
+fn Look.coat(self, paint: Paint) -> Coat? {
+  found: Color? = match paint.source {
+    :nothing => return none
+    :solid(color) => color
+    :current_color => @color
+    :unreadable => none
+  }
+
+  color = found else coloring.gray
+  Coat {
+    color: color.with_alpha(255),
+    opacity: F64(color.alpha()) / 255.0 * paint.opacity * @opacity,
+    is_guess: found is none,
+  }
 }
 
 // Returns the name of a property that would move or reshape the element in a way that isn't read.
@@ -102,11 +177,16 @@ pub fn unread_geometry(element: Element) -> Text? {
   none
 }
 
-// A declaration wins over an attribute. This is none if the element leaves the property to its
-// parent, or to SVG's default.
+// This is none if the element leaves the property to its parent, or to SVG's default.
 pub fn property(element: Element, name: Str) -> Text? {
-  value: Text = declared(element, name) else (try element.tag.get(name)).trim()
+  value = try written(element, name)
   if value.lower_ascii() is "" | "inherit" | "unset" | "revert" { none } else { value }
+}
+
+// A declaration wins over an attribute.
+fn written(element: Element, name: Str) -> Text? {
+  value: Text = declared(element, name) else (try element.tag.get(name)).trim()
+  value
 }
 
 // Returns a property in lowercase.

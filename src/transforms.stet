@@ -17,6 +17,15 @@ fn Transform.stretch(self, p: Point) -> Point { @x_axis * p.x + @y_axis * p.y }
 // SVG doesn't paint what's squashed onto a line or a point.
 pub fn Transform.is_flat(self) -> Bool { @x_axis.perpendicular().dot(@y_axis) == 0.0 }
 
+// Returns the square root of what this does to area. The axes are shrunk first, since their product
+// could overflow.
+pub fn Transform.mean_scale(self) -> F64 {
+  largest = max(@x_axis.max_abs_component(), @y_axis.max_abs_component())
+  if largest == 0.0 { return 0.0 }
+
+  (@x_axis / largest).cross(@y_axis / largest).abs().sqrt() * largest
+}
+
 // Returns the transform that applies `inner` first, and then this one.
 pub fn Transform.after(self, inner: Transform) -> Transform {
   Transform {
