@@ -103,7 +103,7 @@ fn draw(strokes: [Stroke], options: Options) -> Drawing {
   spec kept = result.fit.chain
 
   // Each step works on what the one before it made, so the claims of each are about this picture.
-  claim identical(result.route, tour.join(strokes))
+  claim identical(result.route, tour.join(strokes).route)
   claim identical(result.sampled, samples.sample(result.route, options.tolerance))
   claim identical(result.fit, every_circle.fit(targets, options.tolerance, allowed))
   claim result.svg == animation.render(result.fit, result.sampled.runs, Style {
@@ -118,7 +118,7 @@ fn draw(strokes: [Stroke], options: Options) -> Drawing {
 
   claim if options.max_circles is some(most) { kept.circles.size <= most }
 
-  route = tour.join(strokes)
+  route = tour.join(strokes).route
   sampled = samples.sample(route, options.tolerance)
   whole = chain.through(sampled.points)
   fit = whole.fit(sampled.points, options.tolerance, options.max_circles else whole.circles.size)

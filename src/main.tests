@@ -51,7 +51,7 @@ test "the report's figures are those of the wheels that were written" with scena
     run = run_command("t.path -t 5 -n 9")
     stage = player.load(run.stdout).stage
     strokes: List<Stroke> = [stroke([(-300, -300), (300, -300)]), stroke([(0, -200), (0, 300)])]
-    targets = samples.sample(tour.join(strokes), 5.0).points
+    targets = samples.sample(tour.join(strokes).route, 5.0).points
     misses = List.filled_by(targets.size, i => {
       geometry.distance(stage.pen_at(F64(i) / F64(targets.size)), targets[i])
     })

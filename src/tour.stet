@@ -12,17 +12,20 @@ pub type Way = forward | backward | around(Size)
 // The pen lands at `start` and lifts at `end`.
 pub data Visit { stroke: Size, way: Way, start: Point, end: Point }
 
-// Returns the strokes in the order and the direction in which the pen draws them. It hops from the
-// end of each to the start of the next, and from the last to the first.
-pub fn join(strokes: [Stroke]) -> List<Stroke> {
-  claim result.size == strokes.size
+// `route` has each visit's stroke, in the direction in which the pen draws it. The pen hops from
+// the end of each to the start of the next, and from the last to the first.
+pub data Tour { visits: List<Visit>, route: List<Stroke> }
+
+pub fn join(strokes: [Stroke]) -> Tour {
+  claim identical(result.visits, plan(strokes)) and result.route.size == strokes.size
   claim every i, visit in plan(strokes) {
-    identical(result[i], walk(strokes[visit.stroke], visit.way))
-      and is_walk_of(result[i], strokes[visit.stroke], visit.way)
+    identical(result.route[i], walk(strokes[visit.stroke], visit.way))
+      and is_walk_of(result.route[i], strokes[visit.stroke], visit.way)
       and visit.suits(strokes)
   }
 
-  plan(strokes).map(visit => walk(strokes[visit.stroke], visit.way))
+  visits = plan(strokes)
+  Tour { route: visits.map(visit => walk(strokes[visit.stroke], visit.way)), visits }
 }
 
 pub fn plan(strokes: [Stroke]) -> List<Visit> {
@@ -81,7 +84,7 @@ pub spec fn is_walk_of(drawn: Stroke, stroke: Stroke, way: Way) -> Bool {
   }
 }
 
-// Returns the total length of the hops in a tour that `join` gave.
+// Returns the total length of the hops in a route that `join` gave.
 pub fn hop_length(tour: [Stroke]) -> F64 {
   var length = 0.0
   for i, stroke in tour {

@@ -17,40 +17,40 @@ fn pieces(line: Stroke) -> List<Text> {
 
 test "the tour has every piece of every stroke once, and no others" (sketch: Sketch) {
   strokes = sketch.strokes()
-  expect join(strokes).map(pieces).sorted() == strokes.map(pieces).sorted()
+  expect join(strokes).route.map(pieces).sorted() == strokes.map(pieces).sorted()
 }
 
-expect join([]) == []
+expect join([]).route == []
 
 test "a lone line hops back to its start" {
-  expect hop_length(join([stroke([(0, 0), (3, 4)])])) == 5.0
+  expect hop_length(join([stroke([(0, 0), (3, 4)])]).route) == 5.0
 }
 
 test "a line is drawn backward if that shortens the hops" {
-  expect join([stroke([(0, 0), (100, 0)]), stroke([(0, 1), (100, 1)])])
+  expect join([stroke([(0, 0), (100, 0)]), stroke([(0, 1), (100, 1)])]).route
     == [stroke([(0, 0), (100, 0)]), stroke([(100, 1), (0, 1)])]
 }
 
 test "a loop is entered at its nearest point" {
   square = stroke([(0, 0), (10, 0), (10, 10), (0, 10), (0, 0)])
-  expect hop_length(join([stroke([(11, 10), (11, 10)]), square])) == 2.0
+  expect hop_length(join([stroke([(11, 10), (11, 10)]), square]).route) == 2.0
 }
 
 test "a stroke that nearly closes is still drawn from an end" {
   var open = stroke([(0, 0), (10, 0), (10, 10), (0, 10), (0, 0)])
   open.points[4].y = 0.001
-  expect join([stroke([(11, 10), (11, 10)]), open]).map(pieces).has(pieces(open))
+  expect join([stroke([(11, 10), (11, 10)]), open]).route.map(pieces).has(pieces(open))
 }
 
 test "two loops are joined at their nearest corners" {
   small = stroke([(0, 0), (10, 0), (10, 10), (0, 10), (0, 0)])
   large = stroke([(50, 50), (13, 50), (13, 14), (50, 14), (50, 50)])
-  expect hop_length(join([small, large])) == 10.0
+  expect hop_length(join([small, large]).route) == 10.0
 }
 
 test "the planned hops are the ones that the pen makes" (sketch: Sketch) {
   strokes = sketch.strokes()
-  tour = join(strokes)
+  tour = join(strokes).route
   for i, visit in plan(strokes) {
     expect (tour[i].start(), tour[i].end()) == (visit.start, visit.end)
   }
@@ -67,5 +67,5 @@ test "the shuffled dashes of a square are toured around it" (seed: u8) {
   }
 
   rng.shuffle(edit dashes)
-  expect hop_length(join(dashes)) == 40.0
+  expect hop_length(join(dashes).route) == 40.0
 }
