@@ -1,18 +1,14 @@
 // Writes the looping SVG. It's animated by SMIL and has no script, so it also plays in an <img>.
 //
-// It's built as Text, because Html allows no values in an animation's attributes. Only numbers and
-// fixed words go into it, so there's nothing to escape.
+// It's built as Text, because Html allows no values in an animation's attributes. Only numbers,
+// colors and fixed words go into it, so there's nothing to escape.
 import math { tau }
 import ./chain { Chain, Circle, Fit }
 import ./geometry { Bounds, Point, Stroke, direction, point }
+import ./palette { Palette }
 import ./samples { Run }
 
-const paper_color = "#101a2e"
-const glass_color = "#16233d"
 const ink_color = "#ffc857"
-const rim_color = "#62c6f2"
-const arm_color = "#e6f1fb"
-const pen_color = "#ff5d73"
 
 const margin = 24.0
 const lens_radius = 250.0
@@ -36,15 +32,17 @@ pub fn render(fit: Fit, runs: [Run], style: Style) -> Text {
       and sample_count == fit.trace.size
   }
 
-  claim before lens(trace, _, zoom, _) {
+  claim before lens(trace, _, zoom, _, _) {
     is_closed_trace(trace, fit) and identical(some(zoom), style.zoom)
   }
 
   claim before joints(circles) { identical(circles, fit.chain.circles[..]) }
-  claim before wheels(kept, _) { identical(kept, fit.chain) }
+  claim before wheels(kept, _, _) { identical(kept, fit.chain) }
   claim drawing returned _ and joints returned _ and (lens returned _) == (style.zoom is not none)
 
   timing = "dur='{number(style.loop_time.float_seconds(), 6)}s' repeatCount='indefinite'"
+
+  scheme = palette.night
 
   // The loop ends where it began.
   closed_trace = fit.trace + [fit.trace[0]]
@@ -52,7 +50,7 @@ pub fn render(fit: Fit, runs: [Run], style: Style) -> Text {
   if style.zoom is some(zoom) {
     center = point(frame.high.x + lens_radius, ((frame.low.y + frame.high.y) / 2.0).round())
     frame = frame.union(Bounds.around(center, lens_radius + margin))
-    magnified = lens(closed_trace, center, zoom, timing)
+    magnified = lens(closed_trace, center, zoom, scheme, timing)
   }
 
   (width, height) = (frame.extent().x, frame.extent().y)
@@ -61,9 +59,9 @@ pub fn render(fit: Fit, runs: [Run], style: Style) -> Text {
     <title>A drawing by {fit.chain.circles.size.with_noun("circle", "circles")}</title>
     <defs>
     {drawing(ink(closed_trace, runs), runs, fit.trace.size, timing)}
-    {wheels(fit.chain, timing)}
+    {wheels(fit.chain, scheme, timing)}
     </defs>
-    <rect x='{frame.low.x}' y='{frame.low.y}' width='{width}' height='{height}' fill='{paper_color}'/>
+    <rect x='{frame.low.x}' y='{frame.low.y}' width='{width}' height='{height}' fill='{scheme.paper}'/>
     <use href='#drawing' stroke-width='3.5'/>
     <use href='#wheels' stroke-width='1.2'/>
     {magnified}</svg>
@@ -165,9 +163,9 @@ fn Joint.rotation_after(self, turns: Int) -> Text {
   "{number(@degrees + 360.0 * F64(turns), chain.places)} {number(@hub, chain.places)} 0"
 }
 
-fn wheels(kept: Chain, timing: Str) -> Text {
+fn wheels(kept: Chain, scheme: Palette, timing: Str) -> Text {
   center = "{number(kept.center.x, chain.places)} {number(kept.center.y, chain.places)}"
-  var svg = "<g id='wheels' stroke='{rim_color}' transform='translate({center})'>\n"
+  var svg = "<g id='wheels' stroke='{scheme.rim}' transform='translate({center})'>\n"
 
   all = joints(kept.circles)
   shown = min(all.size, most_circles_shown)
@@ -175,13 +173,13 @@ fn wheels(kept: Chain, timing: Str) -> Text {
     (hub, radius) = (number(joint.hub, chain.places), number(kept.circles[i].radius, chain.places))
     svg.add(open_turning_group([joint], timing))
     svg.add("<circle cx='{hub}' r='{radius}' stroke-opacity='0.5'/>")
-    svg.add("<path d='M{hub},0h{radius}' stroke='{arm_color}'/>\n")
+    svg.add("<path d='M{hub},0h{radius}' stroke='{scheme.arm}'/>\n")
   }
 
   svg.add(open_turning_group(all[shown..], timing))
   tip = number(math.sum_of(kept.circles, circle => circle.radius), chain.places)
   svg.add(
-    "<path id='pen' d='M{tip},0 h0' stroke='{pen_color}' stroke-width='7' vector-effect='non-scaling-stroke'/>\n"
+    "<path id='pen' d='M{tip},0 h0' stroke='{scheme.pen}' stroke-width='7' vector-effect='non-scaling-stroke'/>\n"
   )
   svg + "</g>".repeat(shown + 2)
 }
@@ -203,18 +201,18 @@ fn open_turning_group(turning: [Joint], timing: Str) -> Text {
 }
 
 // Shows the same drawing and wheels again, slid so that the pen stays at the lens's center.
-fn lens(trace: [Point], center: Point, zoom: F64, timing: Str) -> Text {
+fn lens(trace: [Point], center: Point, zoom: F64, scheme: Palette, timing: Str) -> Text {
   slides = trace.map(pen => pair(-pen))
   """
     <g transform='translate({pair(center)})'>
     <clipPath id='lens'><circle r='{lens_radius}'/></clipPath>
-    <circle r='{lens_radius}' fill='{glass_color}'/>
+    <circle r='{lens_radius}' fill='{scheme.glass}'/>
     <g clip-path='url(#lens)'><g id='zoom' transform='scale({zoom})'><g transform='translate({slides[0]})'>
     <animateTransform attributeName='transform' type='translate' values='{slides.join(";")}' {timing}/>
     <use href='#drawing' stroke-width='{7.0 / zoom}'/>
     <use href='#wheels' stroke-width='{1.2 / zoom}'/>
     </g></g></g>
-    <circle r='{lens_radius}' stroke='{arm_color}' stroke-width='3'/>
+    <circle r='{lens_radius}' stroke='{scheme.arm}' stroke-width='3'/>
     </g>
 
     """

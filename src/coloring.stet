@@ -2,6 +2,7 @@
 import colors { Color }
 
 pub const black = colors.rgb(0, 0, 0)
+pub const white = colors.rgb(255, 255, 255)
 
 // This stands in for a gradient, a pattern or a color that can't be read.
 pub const gray = colors.rgb(128, 128, 128)
