@@ -4,7 +4,9 @@
 // colors and fixed words go into it, so there's nothing to escape.
 import math { tau }
 import ./chain { Chain, Circle, Fit }
+import ./coloring { Coat }
 import ./geometry { Bounds, Point, Stroke, direction, point }
+import ./painting { Painting, Pass, Patch }
 import ./palette { Palette }
 import ./samples { Run }
 
@@ -14,13 +16,20 @@ const margin = 24.0
 const lens_radius = 250.0
 const ink_places = 3
 const time_places = 8
+const paint_places = 5
+
+// Ink that's above paint has an edge of this width on each side.
+const edge_width = 1.0
+
+const guide_opacity = 0.16
+const fade_times = "0;0.05;0.15;1"
 
 // Each circle that's shown needs a level of nesting, and many XML readers stop at 256. The circles
 // after these still turn and carry the pen, but have no rim or arm.
 const most_circles_shown = 200
 
 // There's a magnified view if there's a `zoom`.
-pub data Style { loop_time: Duration, zoom: F64? = none }
+pub data Style { loop_time: Duration, zoom: F64? = none, painting: Painting? = none }
 
 pub fn render(fit: Fit, runs: [Run], style: Style) -> Text {
   // The ink and the lens follow the fit's trace, which ends where it began, and the wheels are the
@@ -32,7 +41,7 @@ pub fn render(fit: Fit, runs: [Run], style: Style) -> Text {
       and sample_count == fit.trace.size
   }
 
-  claim before lens(trace, _, zoom, _, _) {
+  claim before lens(trace, _, zoom, _, _, _) {
     is_closed_trace(trace, fit) and identical(some(zoom), style.zoom)
   }
 
@@ -42,15 +51,25 @@ pub fn render(fit: Fit, runs: [Run], style: Style) -> Text {
 
   timing = "dur='{number(style.loop_time.float_seconds(), 6)}s' repeatCount='indefinite'"
 
-  scheme = palette.night
+  scheme = if style.painting is some(painted) { palette.on(painted.paper) } else { palette.night }
+  is_painted = style.painting is not none
 
   // The loop ends where it began.
   closed_trace = fit.trace + [fit.trace[0]]
-  var frame = stage(fit), magnified = ""
+  lines = ink(closed_trace, runs)
+  patches: List<Patch> = style.painting?.patches(runs, lines) else []
+  var frame = stage(fit, patches), magnified = ""
+  artwork = if style.painting is some(painted) {
+    paint(patches, paper(frame, scheme), fit.trace.size, timing)
+      + colored_ink(lines, runs, painted.passes, patches, fit.trace.size, timing)
+  } else {
+    drawing(lines, runs, fit.trace.size, timing)
+  }
+
   if style.zoom is some(zoom) {
     center = point(frame.high.x + lens_radius, ((frame.low.y + frame.high.y) / 2.0).round())
     frame = frame.union(Bounds.around(center, lens_radius + margin))
-    magnified = lens(closed_trace, center, zoom, scheme, timing)
+    magnified = lens(closed_trace, center, zoom, scheme, is_painted, timing)
   }
 
   (width, height) = (frame.extent().x, frame.extent().y)
@@ -58,14 +77,33 @@ pub fn render(fit: Fit, runs: [Run], style: Style) -> Text {
     <svg xmlns='http://www.w3.org/2000/svg' viewBox='{pair(frame.low)} {width},{height}' fill='none' stroke-linecap='round' stroke-linejoin='round'>
     <title>A drawing by {fit.chain.circles.size.with_noun("circle", "circles")}</title>
     <defs>
-    {drawing(ink(closed_trace, runs), runs, fit.trace.size, timing)}
+    {artwork}
     {wheels(fit.chain, scheme, timing)}
     </defs>
-    <rect x='{frame.low.x}' y='{frame.low.y}' width='{width}' height='{height}' fill='{scheme.paper}'/>
-    <use href='#drawing' stroke-width='3.5'/>
-    <use href='#wheels' stroke-width='1.2'/>
+    {paper(frame, scheme)}
+    {layers(is_painted, ink_width: 3.5, zoom: 1.0)}
     {magnified}</svg>
 
+    """
+}
+
+fn paper(frame: Bounds, scheme: Palette) -> Text {
+  size = frame.extent()
+  "<rect x='{frame.low.x}' y='{frame.low.y}' width='{size.x}' height='{size.y}' fill='{scheme.paper}'/>"
+}
+
+// Shows all that's on the paper. Only paint has widths of its own, so only those are magnified.
+fn layers(is_painted: Bool, ink_width: F64, zoom: F64) -> Text {
+  above = """
+    <use href='#drawing' stroke-width='{ink_width / zoom}'/>
+    <use href='#wheels' stroke-width='{1.2 / zoom}'/>
+    """
+  if not is_painted { return above }
+
+  """
+    <use href='#paint'/>
+    <use href='#edges' stroke-width='{(ink_width + 2.0 * edge_width) / zoom}'/>
+    {above}
     """
 }
 
@@ -90,14 +128,14 @@ fn ink(trace: [Point], runs: [Run]) -> List<Stroke> {
 fn drawing(lines: [Stroke], runs: [Run], sample_count: Size, timing: Str) -> Text {
   var paths = List<Text>(), reveals = List<Text>()
   for i, line in lines {
-    paths.push("<path id='stroke{i}' d='M{line.points.map(pair).join(" ")}'/>")
+    paths.push("<path id='stroke{i}' d='{subpath(line)}'/>")
     reveals.push(follow_pen(i, line, runs[i], sample_count, timing))
   }
 
   """
     <g id='drawing' stroke='{ink_color}'>
-    <g opacity='0.16'>
-    <animate attributeName='opacity' values='1;1;0.16;0.16' keyTimes='0;0.05;0.15;1' {timing}/>
+    <g opacity='{guide_opacity}'>
+    <animate attributeName='opacity' values='1;1;{guide_opacity};{guide_opacity}' keyTimes='{fade_times}' {timing}/>
     {paths.join("\n")}
     </g>
     {reveals.join("\n")}
@@ -105,22 +143,112 @@ fn drawing(lines: [Stroke], runs: [Run], sample_count: Size, timing: Str) -> Tex
     """
 }
 
+// Each shape is in the guide until it's finished, and is then painted above the guide. It can't be
+// in both, or the guide would show through paint that isn't opaque.
+//
+// The last loop's painting lies over all that, on a sheet of its own, and fades as the next loop
+// begins. That sheet is also what's seen in a viewer that doesn't animate.
+fn paint(patches: [Patch], sheet: Str, sample_count: Size, timing: Str) -> Text {
+  var paths = List<Text>(), guides = List<Text>(), reveals = List<Text>()
+  for i, patch in patches {
+    times = "0;{moment_of(patch.finished_at, sample_count)}"
+    paths.push(painted_path(i, patch))
+    guides.push("<use href='#shape{i}'>{switch("visible;hidden", times, timing)}</use>")
+    reveals.push("<use href='#shape{i}'>{switch("hidden;visible", times, timing)}</use>")
+  }
+
+  """
+    <g id='paint'>
+    <g opacity='{guide_opacity}'>
+    {guides.join("\n")}
+    </g>
+    {reveals.join("\n")}
+    <g>
+    <animate attributeName='opacity' values='1;1;0;0' keyTimes='{fade_times}' {timing}/>
+    {sheet}
+    {paths.join("\n")}
+    </g>
+    </g>
+
+    """
+}
+
+// No outline is closed, since that would put a line where the pen didn't go. A fill closes itself.
+fn painted_path(id: Size, patch: Patch) -> Text {
+  var svg = "<path id='shape{id}' d='{patch.outlines.map(subpath).join(" ")}'"
+  if patch.coloring.fill is some(fill) { svg.add(coated("fill", fill)) }
+  if patch.coloring.is_even_odd { svg.add(" fill-rule='evenodd'") }
+  if patch.coloring.line is some(line) {
+    svg.add("{coated("stroke", line.coat)} stroke-width='{number(line.width, paint_places)}'")
+  }
+
+  svg + "/>"
+}
+
+fn coated(part: Str, coat: Coat) -> Text {
+  " {part}='{coat.color}' {part}-opacity='{number(coat.opacity, paint_places)}'"
+}
+
+// Each line is shown twice: first wider, as its own edge, and then in its shape's ink.
+fn colored_ink(
+  lines: [Stroke],
+  runs: [Run],
+  passes: [Pass],
+  patches: [Patch],
+  sample_count: Size,
+  timing: Str,
+) -> Text {
+  var parts = List<Text>(), edges = List<Text>(), inks = List<Text>()
+  for i, line in lines {
+    patch = patches[passes[i].shape]
+    parts.push("<path id='stroke{i}' d='{subpath(line)}'/>")
+    parts.push(follow_pen(i, line, runs[i], sample_count, timing, until: patch.finished_at))
+    edges.push("<use href='#line{i}' stroke='{palette.opposite(patch.coloring.ink)}'/>")
+    inks.push("<use href='#line{i}' stroke='{patch.coloring.ink}'/>")
+  }
+
+  """
+    {parts.join("\n")}
+    <g id='edges'>
+    {edges.join("\n")}
+    </g>
+    <g id='drawing'>
+    {inks.join("\n")}
+    </g>
+    """
+}
+
 // Shows a line as far as the pen has come, by sliding one long dash along it. It's hidden until the
-// pen lands, since even an empty dash would show its round cap.
-fn follow_pen(id: Size, line: Stroke, run: Run, sample_count: Size, timing: Str) -> Text {
-  lands_at = number(F64(run.first) / F64(sample_count), time_places)
-  landing = "<animate attributeName='visibility' calcMode='discrete' values='hidden;visible' keyTimes='0;{lands_at}' {timing}/>"
+// pen lands, since even an empty dash would show its round cap. A line that gives way to paint is
+// hidden again from the sample `until`, and in a viewer that doesn't animate.
+fn follow_pen(
+  id: Size,
+  line: Stroke,
+  run: Run,
+  sample_count: Size,
+  timing: Str,
+  until: Size? = none,
+) -> Text {
+  var opening = "<use href='#stroke{id}'", states = "hidden;visible"
+  var changes = "0;{moment_of(run.first, sample_count)}"
+  if until is some(end) {
+    opening.add(" id='line{id}' visibility='hidden'")
+    states.add(";hidden")
+    changes.add(";{moment_of(end, sample_count)}")
+  }
+
+  landing = switch(states, changes, timing)
 
   // The dash slides along the line as it's written, and rounding adds up over its many pieces.
   written = Stroke { points: line.points.map(p => p.map(value => value.round_to(ink_places))) }
 
   // A browser doesn't paint a dashed line that has no length.
-  if written.length() == 0.0 { return "<use href='#stroke{id}'>\n{landing}\n</use>" }
+  if written.length() == 0.0 { return "{opening}>\n{landing}\n</use>" }
 
   dash = written.length().ceil() + 1.0
   var times: List<Text> = ["0"], offsets: List<Text> = ["{dash}"]
   for i, drawn in written.distances() {
-    times.push(number(F64(run.first + i) / F64(sample_count), time_places))
+    times.push(moment_of(run.first + i, sample_count))
     offsets.push(number(dash - drawn, ink_places))
   }
 
@@ -128,11 +256,15 @@ fn follow_pen(id: Size, line: Stroke, run: Run, sample_count: Size, timing: Str)
   offsets.push(offsets[offsets.size - 1])
 
   """
-    <use href='#stroke{id}' stroke-dasharray='{dash}'>
+    {opening} stroke-dasharray='{dash}'>
     {landing}
     <animate attributeName='stroke-dashoffset' values='{offsets.join(";")}' keyTimes='{times.join(";")}' {timing}/>
     </use>
     """
+}
+
+fn switch(states: Str, times: Str, timing: Str) -> Text {
+  "<animate attributeName='visibility' calcMode='discrete' values='{states}' keyTimes='{times}' {timing}/>"
 }
 
 // How a circle turns against the one that it rides on. Before any turning, all the arms lie along
@@ -201,7 +333,14 @@ fn open_turning_group(turning: [Joint], timing: Str) -> Text {
 }
 
 // Shows the same drawing and wheels again, slid so that the pen stays at the lens's center.
-fn lens(trace: [Point], center: Point, zoom: F64, scheme: Palette, timing: Str) -> Text {
+fn lens(
+  trace: [Point],
+  center: Point,
+  zoom: F64,
+  scheme: Palette,
+  is_painted: Bool,
+  timing: Str,
+) -> Text {
   slides = trace.map(pen => pair(-pen))
   """
     <g transform='translate({pair(center)})'>
@@ -209,8 +348,7 @@ fn lens(trace: [Point], center: Point, zoom: F64, scheme: Palette, timing: Str) 
     <circle r='{lens_radius}' fill='{scheme.glass}'/>
     <g clip-path='url(#lens)'><g id='zoom' transform='scale({zoom})'><g transform='translate({slides[0]})'>
     <animateTransform attributeName='transform' type='translate' values='{slides.join(";")}' {timing}/>
-    <use href='#drawing' stroke-width='{7.0 / zoom}'/>
-    <use href='#wheels' stroke-width='{1.2 / zoom}'/>
+    {layers(is_painted, ink_width: 7.0, zoom: zoom)}
     </g></g></g>
     <circle r='{lens_radius}' stroke='{scheme.arm}' stroke-width='3'/>
     </g>
@@ -218,9 +356,16 @@ fn lens(trace: [Point], center: Point, zoom: F64, scheme: Palette, timing: Str) 
     """
 }
 
-// Returns a box of whole pixels around the trace and the circles, which swing well outside it.
-fn stage(fit: Fit) -> Bounds {
+// Returns a box of whole pixels around the trace, its painted lines, and the circles, which swing
+// well outside it.
+fn stage(fit: Fit, patches: [Patch]) -> Bounds {
   var bounds = Stroke { points: fit.trace }.bounds()
+  for patch in patches {
+    line = patch.coloring.line else continue
+    for outline in patch.outlines {
+      for p in outline.points { bounds = bounds.union(Bounds.around(p, line.width / 2.0)) }
+    }
+  }
 
   // The large circles turn slowly, so the margin covers what happens between these moments.
   moments = 2048
@@ -236,6 +381,13 @@ fn stage(fit: Fit) -> Bounds {
     low: bounds.low.map(edge => (edge - margin).floor()),
     high: bounds.high.map(edge => (edge + margin).ceil()),
   }
+}
+
+fn subpath(line: Stroke) -> Text { "M{line.points.map(pair).join(" ")}" }
+
+// Returns how much of the loop has passed at a sample.
+fn moment_of(sample: Int, sample_count: Size) -> Text {
+  number(F64(sample) / F64(sample_count), time_places)
 }
 
 fn pair(p: Point) -> Text { "{number(p.x, ink_places)},{number(p.y, ink_places)}" }

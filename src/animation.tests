@@ -1,5 +1,7 @@
+import colors
+import ./coloring { Coloring, Line }
 import ./geometry { distance }
-import ./player { Film }
+import ./player { Film, rgb }
 import ./samples { Samples }
 import ./sketches { Sketch, stroke }
 
@@ -179,3 +181,66 @@ test "the stage has room for circles that swing outside the picture" {
 
 expect [100.0, 0.00001, -0.000001, -2.5].map(value => number(value, 5))
   == ["100", "0.00001", "0", "-2.5"]
+
+// The pen crosses a wide navy line in the first third of the loop, and then draws two gold ones.
+fn painted_film(paper: Str = "white", width: F64 = 40.0) -> Film {
+  corners = [(-200, 0), (0, 0), (200, 0), (0, -9), (0, -90), (0, 90), (9, 90), (90, 90)]
+  trace = stroke(corners + corners[..2]).points
+  fit = Fit { chain: Chain { center: trace[0], circles: [] }, trace, missed: 0 }
+  runs = [Run { first: 0, last: 2 }, Run { first: 4, last: 5 }, Run { first: 6, last: 7 }]
+  colorings = [("navy", 1.0), ("gold", 0.5)].map(((name, opacity)) => {
+    color = colors.parse(name) else panic("expected a color")
+    Coloring { ink: color, fill: none, line: Line { coat: Coat { color, opacity }, width } }
+  })
+
+  painting = Painting {
+    paper: colors.parse(paper) else panic("expected a color"),
+    colorings,
+    passes: [0, 1, 1].map(shape => Pass { shape, is_backward: false }),
+  }
+
+  player.load(render(fit, runs, Style { loop_time: 1s, zoom: 2.0, painting }))
+}
+
+fn Film.shows(self, x: F64, y: F64, time: F64?, expected: player.Rgb) -> Bool {
+  @color_at(point(x, y), time) is some(color) and (color - expected).length() < 0.001
+}
+
+test "ink is thin, opaque and edged, and gives way to paint after the shape's last stroke" {
+  film = painted_film()
+  (navy, gold, white) = (rgb("navy"), rgb("gold"), rgb("white"))
+  guide = white.mix(navy, 0.16)
+  expect film.shows(-90.0, 1.7, 0.19, navy) and film.shows(-90.0, 2.7, 0.19, white)
+  expect film.shows(-90.0, 2.8, 0.19, guide) and film.shows(190.0, 0.0, 0.19, guide)
+  expect film.shows(-90.0, 2.7, 0.2, navy) and film.shows(190.0, 19.0, 0.2, navy)
+
+  // The first gold line is done, but waits for the second.
+  expect film.shows(1.7, 0.0, 0.69, gold) and film.shows(2.7, 0.0, 0.69, rgb("black"))
+  expect film.shows(2.8, 0.0, 0.69, navy)
+  for time in [some(0.7), none] {
+    expect [0.0, 2.7, 19.0].all(x => film.shows(x, 0.0, time, navy.mix(gold, 0.5)))
+  }
+}
+
+test "the finished painting fades to a faint guide, with no jump at the seam" {
+  film = painted_film("black")
+  (paper, finished) = (rgb("black"), rgb("black").mix(rgb("gold"), 0.5))
+  for (time, strength) in [(0.99, 1.0), (0.0, 1.0), (0.05, 1.0), (0.1, 0.58), (0.15, 0.16)] {
+    expect film.shows(10.0, 50.0, time, paper.mix(finished, strength))
+  }
+}
+
+test "the lens has the same paper, and magnifies paint but not ink" {
+  film = painted_film("teal")
+  center = (film.lens else panic("expected a lens")).pens[0].clips[0].start_at(none)
+  (x, y) = (center.x - 50.0, center.y)
+  expect film.shows(x, y + 3.4, 0.19, rgb("navy")) and film.shows(x, y + 4.4, 0.19, rgb("white"))
+  expect film.shows(x, y + 4.6, 0.19, rgb("teal").mix(rgb("navy"), 0.16))
+  expect film.shows(x, y + 39.0, 0.2, rgb("navy")) and film.shows(x, y + 41.0, 0.2, rgb("teal"))
+}
+
+test "the stage has room for a wide line" {
+  film = painted_film(width: 900.0)
+  expect film.shows(-649.0, 0.0, none, rgb("navy")) and film.shows(649.0, 0.0, none, rgb("navy"))
+  expect film.shows(660.0, 0.0, none, rgb("white")) and film.shows(0.0, 550.0, none, rgb("white"))
+}

@@ -35,8 +35,8 @@ fn known_attributes(element: Str) -> Text {
     "title" | "defs" => ""
     "clipPath" => "id"
     "g" => "transform opacity clip-path {painting}"
-    "use" => "href stroke-dasharray {painting}"
-    "path" => "d vector-effect {painting}"
+    "use" => "href stroke-dasharray visibility {painting}"
+    "path" => "d vector-effect fill-opacity fill-rule {painting}"
     "circle" => "cx r {painting}"
     "rect" => "x y width height {painting}"
     "animate" => animating

@@ -15,7 +15,8 @@ test "a shape gets its own strokes, the way they were written, once the last is 
   colorings = List.filled(strokes.size.ceil_div(3), coloring.of_bare_path)
   toured = tour.join(strokes)
   runs = List.filled_by(strokes.size, i => Run { first: 10 * i, last: 10 * i + 5 })
-  found = patches(colorings, passes(toured.visits, owners), runs, toured.route)
+  planned = Painting { paper: coloring.white, colorings, passes: passes(toured.visits, owners) }
+  found = planned.patches(runs, toured.route)
   for shape, own in strokes.chunks(3) {
     expect found[shape].outlines.map(signed_area).sorted() == own.map(signed_area).sorted()
     expect toured.visits.find_last_where(visit => visit.stroke / 3 == shape) is some(last)

@@ -1,7 +1,10 @@
 // Plays an animation back from its text, by SVG's rules, with none of the code that wrote it. A
 // `time` is a fraction of the loop, or none for a viewer that doesn't animate.
+import colors
+import vectors
 import ./geometry { Point, Stroke, distance, point }
 import ./markup { Element, Move, number, numbers }
+import ./sketches { distance_from }
 
 // Something that's painted. A circle's `outline` is a dot at its center, and a rectangle's is its
 // diagonal.
@@ -10,6 +13,7 @@ pub data Shape {
   layers: List<Frozen<Element>>,  // the elements from the root to its own, through any <use>
   clips: List<Shape>,
   outline: Stroke,
+  later_subpaths: List<Stroke>,
   length: F64,
   radius: F64,
 }
@@ -27,6 +31,7 @@ pub data Film {
   view_box: List<F64>,
   durations: Set<Text>,
   depth: Int,
+  shapes: List<Shape>,
   fills: List<Shape>,  // the shapes that hide what was painted before them
   stage: View,
   lens: View?,
@@ -46,6 +51,7 @@ pub fn load(svg: Str) -> Film {
     fills: shapes.filter(shape => shape.fill() != "none"),
     stage: view_of(shapes.filter(shape => not shape.is_inside("zoom"))),
     lens: if magnified.is_empty() { none } else { view_of(magnified) },
+    shapes,
   }
 }
 
@@ -71,9 +77,18 @@ fn paint(
     "use" =>
       paint(elements, layers + [referred_to(elements, element.text("href"))], clips, edit shapes)
     "path" | "circle" | "rect" => {
-      outline = outline_of(element)
+      subpaths = subpaths_of(element)
+      (outline, later_subpaths) = (subpaths[0], subpaths[1..])
       (order, radius) = (shapes.size, number(element.get("r") else "0"))
-      shapes.push(Shape { order, layers, clips, outline, length: outline.length(), radius })
+      shapes.push(Shape {
+        order,
+        layers,
+        clips,
+        outline,
+        later_subpaths,
+        length: outline.length(),
+        radius,
+      })
     }
     else => {}
   }
@@ -86,24 +101,24 @@ fn referred_to(elements: [Frozen<Element>], reference: Str) -> Frozen<Element> {
   element
 }
 
-fn outline_of(element: Element) -> Stroke {
+fn subpaths_of(element: Element) -> List<Stroke> {
   if element.name == "circle" {
     center = point(number(element.get("cx") else "0"), 0.0)
-    return Stroke { points: [center, center] }
+    return [Stroke { points: [center, center] }]
   }
 
   if element.name == "rect" {
     corner = point(number(element.text("x")), number(element.text("y")))
-    return Stroke {
-      points: [
-        corner,
-        corner + point(number(element.text("width")), number(element.text("height"))),
-      ],
-    }
+    size = point(number(element.text("width")), number(element.text("height")))
+    return [Stroke { points: [corner, corner + size] }]
   }
 
-  (through, across) =
-    (element.text("d").strip_prefix("M") else panic("a path has no start")).cut('h')
+  (element.text("d").strip_prefix("M") else panic("a path has no start")).split('M')
+    .map(read_subpath)
+}
+
+fn read_subpath(text: Str) -> Stroke {
+  (through, across) = text.cut('h')
   var points = numbers(through).chunks(2).map(xy => point(xy[0], xy[1]))
   if across is some(length) {
     points.push(points[points.size - 1] + point(number(length), 0.0))
@@ -216,7 +231,12 @@ fn Shape.animated(self, attribute: Str, time: F64?) -> F64? {
 
 // Returns how far along the outline its first dash reaches, or none if it's hidden.
 pub fn Shape.shown_at(self, time: F64?) -> F64? {
-  if @animated("visibility", time) == 0.0 { return none }
+  is_hidden = match @animated("visibility", time) {
+    some(state) => state == 0.0
+    none => @inherited("visibility") == "hidden"
+  }
+
+  if is_hidden { return none }
 
   dash = number(@inherited("stroke-dasharray") else return @length)
   offset = @animated("stroke-dashoffset", time) else 0.0
@@ -261,10 +281,99 @@ pub fn Film.strength(self, shape: Shape, p: Point, time: F64?) -> F64 {
     and (not is_dot or shape.can_show_dot())
   if not is_seen { return 0.0 }
 
-  var opacity = number(shape.inherited("stroke-opacity") else "1")
-  for layer in shape.layers {
+  number(shape.inherited("stroke-opacity") else "1") * shape.group_opacity(time)
+}
+
+fn Shape.group_opacity(self, time: F64?) -> F64 {
+  var opacity = 1.0
+  for layer in @layers {
     opacity *= animated(layer, "opacity", time) else number(layer.get("opacity") else "1")
   }
 
   opacity
+}
+
+// Red, green and blue, each from 0 to 255.
+pub type Rgb = vectors.Vec3<F64>
+
+pub fn rgb(name: Str) -> Rgb {
+  color = colors.parse(name) else panic("a color can't be read")
+  if color.alpha() != 255 { panic("a color isn't opaque") }
+  vectors.vec3(F64(color.red()), F64(color.green()), F64(color.blue()))
+}
+
+// Returns the color at a point of the screen, without the wheels, or none if that's out of view.
+pub fn Film.color_at(self, p: Point, time: F64?) -> Rgb? {
+  [left, top, width, height] = @view_box else panic("a viewBox has four numbers")
+  if not (left <= p.x <= left + width and top <= p.y <= top + height) { return none }
+
+  // A group is painted whole, and then mixed with what's under it. The screen starts as magenta.
+  var color = rgb("#f0f")
+  for group in @shapes.chunks_by(shape => shape.group_opacity(time)) {
+    opacity = group[0].group_opacity(time)
+    if opacity == 0.0 { continue }
+
+    var painted = color
+    for shape in group {
+      if not shape.is_inside("wheels") { painted = shape.painted_over(painted, p, time) }
+    }
+
+    color = color.mix(painted, opacity)
+  }
+
+  color
+}
+
+fn Shape.painted_over(self, under: Rgb, p: Point, time: F64?) -> Rgb {
+  shown = @shown_at(time) else return under
+  if not @clips.all(clip => clip.encloses(p, time)) { return under }
+
+  // Nothing turns but the wheels.
+  own = (p - @place(point(0.0, 0.0), time)) / @scale()
+  is_path = @name() == "path"
+  var color = under
+  if @fill() != "none" and if is_path { @is_filled_at(own) } else { @encloses(p, time) } {
+    color = color.mix(rgb(@fill()), number(@inherited("fill-opacity") else "1"))
+  }
+
+  stroke = @inherited("stroke") else return color
+  if @inherited("stroke-linecap") != "round" or @inherited("stroke-linejoin") != "round" {
+    panic("a line's ends or corners aren't round")
+  }
+
+  away = if is_path {
+    @distance_to_line(own, shown)
+  } else {
+    (distance(@outline.start(), own) - @radius).abs()
+  }
+
+  if away * @scale() > @width() / 2.0 { return color }
+  color.mix(rgb(stroke), number(@inherited("stroke-opacity") else "1"))
+}
+
+// This counts the edges that cross a ray to the right.
+fn Shape.is_filled_at(self, p: Point) -> Bool {
+  var winding = 0
+  for line in [@outline] + @later_subpaths {
+    for i, from in line.points {
+      to = line.points[(i + 1) % line.points.size]
+      side = (to - from).cross(p - from)
+      if from.y <= p.y < to.y and side > 0.0 { winding += 1 }
+      if to.y <= p.y < from.y and side < 0.0 { winding -= 1 }
+    }
+  }
+
+  match @inherited("fill-rule") {
+    none => winding != 0
+    some("evenodd") => winding % 2 != 0
+    else => panic("a fill rule is unknown")
+  }
+}
+
+fn Shape.distance_to_line(self, p: Point, shown: F64) -> F64 {
+  reached = @outline.distances().count(along => along <= shown)
+  drawn = Stroke { points: @outline.points[..reached] + @outline.points_at([shown]) }
+  var nearest = distance_from(drawn, p)
+  for line in @later_subpaths { nearest = min(nearest, distance_from(line, p)) }
+  nearest
 }
