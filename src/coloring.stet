@@ -1,5 +1,6 @@
 // What a shape is inked and painted with.
 import colors { Color }
+import ./geometry { Bounds }
 
 pub const black = colors.rgb(0, 0, 0)
 pub const white = colors.rgb(255, 255, 255)
@@ -21,4 +22,16 @@ pub const of_bare_path = Coloring {
   ink: black,
   fill: none,
   line: Line { coat: Coat { color: black }, width: 3.5, is_fixed: true },
+}
+
+// Scaling can make a width infinite, and painting mustn't get a picture refused. Long before a line
+// is this many pixels wide, it looks like a disk that fills the stage.
+const widest_line = 1e9
+
+// Scales a shape's line along with a picture that has these bounds.
+pub fn Coloring.scaled(self, bounds: Bounds) -> Coloring {
+  line = @line else return self
+  if line.is_fixed { return self }
+
+  Coloring { ..self, line: Line { ..line, width: min(bounds.to_pixels(line.width), widest_line) } }
 }

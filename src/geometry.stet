@@ -107,20 +107,27 @@ pub table Unusable | message: Str {
 pub fn scale_to_picture(strokes: [Stroke]) -> List<Stroke> {
   claim if succeeds { result.size == strokes.size and result.size > 0 }
 
+  bounds = picture_bounds(strokes)
+  strokes.map(stroke => Stroke {
+    points: stroke.points.map(p => {
+      (p - bounds.low - bounds.extent() / 2.0).map(offset => bounds.to_pixels(offset))
+    }),
+  })
+}
+
+pub fn picture_bounds(strokes: [Stroke]) -> Bounds {
   first = strokes.first() else fail Unusable.no_strokes
   if not strokes.all(stroke => stroke.points.all(p => p.is_finite())) { fail Unusable.too_large }
 
   var bounds = first.bounds()
   for stroke in strokes { bounds = bounds.union(stroke.bounds()) }
 
-  extent = bounds.extent()
-  if not extent.is_finite() { fail Unusable.too_large }
+  if not bounds.extent().is_finite() { fail Unusable.too_large }
+  bounds
+}
 
-  side = extent.max_abs_component()
-  strokes.map(stroke => Stroke {
-    points: stroke.points.map(p => {
-      offset = p - bounds.low - extent / 2.0
-      if side == 0.0 { offset } else { offset / side * picture_size }
-    }),
-  })
+// Scales a length in a picture that has these bounds.
+pub fn Bounds.to_pixels(self, length: F64) -> F64 {
+  side = @extent().max_abs_component()
+  if side == 0.0 { length } else { length / side * picture_size }
 }

@@ -1,5 +1,6 @@
 // epicycles [FILE] [options]
 import cli
+import colors { Color }
 import io
 import scan
 import system
@@ -7,31 +8,37 @@ import ./animation { Style }
 import ./chain { Fit }
 import ./fourier
 import ./geometry { Stroke }
-import ./picture { Notice }
+import ./painting { Painting }
+import ./palette
+import ./picture { Notice, Picture }
 import ./samples { Samples }
-import ./tour
+import ./tour { Tour, Visit }
 
 // Redraws a line picture with a chain of turning circles, as a looping SVG.
 data Options {
-  file: cli.FileOrDash?,       // an SVG file or bare path data, which is otherwise standard input
-  out: cli.File?,              // save the animation here, and don't print it
+  file: cli.FileOrDash?,  // an SVG file or bare path data, which is otherwise standard input
+  out: cli.File?,  // save the animation here, and don't print it
   tolerance: Tolerance = 1.0,  // how far the pen may stray, on a picture that's 600 pixels across
-  max_circles: Size?,          // use no more than this many, even if that falls short
-  zoom: Zoom?,                 // add a view that follows the pen, magnified this many times
-  loop_time: LoopTime = 20s,   // how long one loop takes
-}
+  max_circles: Size?,  // use no more than this many, even if that falls short
+  zoom: Zoom?,  // add a view that follows the pen, magnified this many times
+  loop_time: LoopTime = 20s,  // how long one loop takes
+  paint: Bool,  // paint each shape in its own colors once the pen has drawn it
+  paper: Paper?,  // paint on this color, in place of white and the picture's background
+} where paint or paper is none, "--paper needs --paint"
 
 Options is cli.Cli {
   file as "FILE",
   out as "-o --out",
   tolerance as "-t --tolerance PIXELS",
   max_circles as "-n --max-circles",
-  zoom as "-z --zoom TIMES"
+  zoom as "-z --zoom TIMES",
+  paper as "--paper COLOR"
 }
 
 type Tolerance = F64 where it >= 0.0, "can't be negative"
 type Zoom = F64 where it >= 1.0, "has to be at least 1"
 type LoopTime = Duration where it >= 1ms, "has to be at least 1ms"
+type Paper = Color where it.alpha() == 255, "has to be opaque"
 
 const fell_short: u8 = 1
 const bad_input: u8 = 2
@@ -62,8 +69,8 @@ fn main() -> u8 {
 fn redraw(options: Options) -> u8 {
   // The user's picture is drawn once, with the user's options.
   claim before read_picture(given) { identical(given, options) }
-  claim before draw(strokes, given) {
-    identical(given, options) and any read_picture returned read { identical(strokes, read[..]) }
+  claim before draw(found, given) {
+    identical(given, options) and any read_picture returned read { identical(found, read) }
   }
 
   claim draw.calls.size <= 1 and write_animation.calls.size <= 1
@@ -96,19 +103,21 @@ fn redraw(options: Options) -> u8 {
 // What each step made of the picture.
 data Drawing { route: List<Stroke>, sampled: Samples, fit: Fit, svg: Text }
 
-fn draw(strokes: [Stroke], options: Options) -> Drawing {
+fn draw(found: Picture, options: Options) -> Drawing {
   spec targets = result.sampled.points
   spec every_circle = chain.through(targets)
   spec allowed = options.max_circles else every_circle.circles.size
   spec kept = result.fit.chain
 
   // Each step works on what the one before it made, so the claims of each are about this picture.
-  claim identical(result.route, tour.join(strokes).route)
+  // None of them depends on the paint.
+  claim identical(result.route, tour.join(found.strokes).route)
   claim identical(result.sampled, samples.sample(result.route, options.tolerance))
   claim identical(result.fit, every_circle.fit(targets, options.tolerance, allowed))
   claim result.svg == animation.render(result.fit, result.sampled.runs, Style {
     loop_time: options.loop_time,
     zoom: options.zoom,
+    painting: plan_painting(found, tour.join(found.strokes).visits, options),
   })
 
   // Nothing is missed just when the circles in the animation meet the user's tolerance at every one
@@ -118,12 +127,27 @@ fn draw(strokes: [Stroke], options: Options) -> Drawing {
 
   claim if options.max_circles is some(most) { kept.circles.size <= most }
 
-  route = tour.join(strokes).route
+  Tour { visits, route } = tour.join(found.strokes)
   sampled = samples.sample(route, options.tolerance)
   whole = chain.through(sampled.points)
   fit = whole.fit(sampled.points, options.tolerance, options.max_circles else whole.circles.size)
-  style = Style { loop_time: options.loop_time, zoom: options.zoom }
+  style = Style {
+    loop_time: options.loop_time,
+    zoom: options.zoom,
+    painting: plan_painting(found, visits, options),
+  }
+
   Drawing { svg: animation.render(fit, sampled.runs, style), route, sampled, fit }
+}
+
+fn plan_painting(found: Picture, visits: [Visit], options: Options) -> Painting? {
+  if not options.paint { return none }
+
+  Painting {
+    paper: options.paper else palette.paper_under(found.background),
+    colorings: found.colorings,
+    passes: painting.passes(visits, found.owners),
+  }
 }
 
 fn write_animation(out: Path?, svg: Str) {
@@ -139,14 +163,15 @@ fn write_animation(out: Path?, svg: Str) {
   }
 }
 
-fn read_picture(options: Options) -> List<Stroke> {
+fn read_picture(options: Options) -> Picture {
   // The strokes are those of the file that was named, or else of standard input.
   claim before io.reader_or_stdin(path) { identical(path, options.file?.path()) }
   claim before io.open_stdin() { options.file?.path() is none }
   claim if succeeds {
     any io.Reader.read_all returned bytes {
       picture.parse(bytes.utf8_lossy()) returns parsed
-        and identical(result, geometry.scale_to_picture(parsed.strokes))
+        and identical(result.strokes, geometry.scale_to_picture(parsed.strokes))
+        and identical(result, parsed.scaled())
     }
   }
 
@@ -173,7 +198,7 @@ fn read_picture(options: Options) -> List<Stroke> {
     // A picture's shapes need only ASCII, so its titles and comments may be in an older encoding.
     found = picture.parse(contents.utf8_lossy())
     mention(found.notices)
-    geometry.scale_to_picture(found.strokes)
+    found.scaled()
   } catch e {
     message: Text = match e {
       Failure(failure) => failure.message

@@ -38,6 +38,16 @@ pub fn parse(text: Str) -> Picture {
   Picture { owners: List.filled(strokes.size, 0), strokes, colorings: [coloring.of_bare_path] }
 }
 
+// Centers the picture, and scales its strokes and their widths to pixels.
+pub fn Picture.scaled(self) -> Picture {
+  bounds = geometry.picture_bounds(@strokes)
+  Picture {
+    ..self,
+    strokes: geometry.scale_to_picture(@strokes),
+    colorings: @colorings.map(each => each.scaled(bounds)),
+  }
+}
+
 // An element that shows, with at least one stroke. `fills_page` is for a plain rectangle with no
 // frame.
 data Shape { strokes: List<Stroke>, coloring: Coloring, is_clipped: Bool, fills_page: Bool }

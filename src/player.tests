@@ -377,3 +377,5 @@ fn Shape.distance_to_line(self, p: Point, shown: F64) -> F64 {
   for line in @later_subpaths { nearest = min(nearest, distance_from(line, p)) }
   nearest
 }
+
+pub fn Shape.stroke_color(self) -> Rgb { rgb(@inherited("stroke") else "none") }

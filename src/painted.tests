@@ -1,0 +1,169 @@
+// Runs the real main with --paint, and looks at the colors in what it writes.
+import server/scenarios { CommandResult, run_command }
+import ./geometry { point }
+import ./main
+import ./player { Film, Rgb, rgb }
+
+fn with_tool(scene: fn()) { scenarios.run(main.main, autostart: false, scene) }
+
+fn document(body: Str) -> Text {
+  "<svg xmlns='http://www.w3.org/2000/svg' viewBox='0 0 100 100'>{body}</svg>"
+}
+
+fn painted(options: Str, input: Str, report: Str = "", exit_code: Int = 0) -> Film {
+  run = run_command("--paint {options}", input: input)
+  expect run.exit_code == exit_code and run.stderr.contains(report)
+  player.load(run.stdout)
+}
+
+// A color may be off by its rounding to a byte.
+fn is_about(found: Rgb?, expected: Rgb) -> Bool {
+  found is some(color) and (color - expected).max_abs_component() <= 0.51
+}
+
+// The painting is finished as a loop ends, as the next begins, and with no animation.
+const finished: List<F64?> = [1.0, 0.0, 0.05, none]
+
+fn Film.ends_with(self, x: Int, y: Int, expected: Rgb) -> Bool {
+  finished.all(time => is_about(@color_at(point(F64(x), F64(y)), time), expected))
+}
+
+const two_lines = `<g fill="none" stroke-width="0.2"><path d="M10 10H20" stroke="red"/>`
+  + `<path d="M10 15H20" stroke="#00f"/></g>`
+
+test "a red line and a blue one are each 12 px wide, on white" with scenarios {
+  with_tool(() => {
+    film = painted("", document(two_lines), "2 strokes, 600 px of hops")
+    for (y, color) in [(-150, "red"), (150, "blue")] {
+      expect [-5, 0, 5].all(away => film.ends_with(0, y + away, rgb(color)))
+      expect [-7, 7].all(away => film.ends_with(0, y + away, rgb("white")))
+    }
+  })
+}
+
+const squares = `<path fill="navy" d="M10 10H70V70H10Z M30 30V50H50V30Z"/>`
+  + `<rect x="60" y="60" width="30" height="30" fill="gold"/>`
+
+test "a navy square has an open hole, and a gold square over its corner" with scenarios {
+  with_tool(() => {
+    film = painted("-z 6", document(squares), "3 strokes,")
+    for (at, color) in [
+      (-200, "navy"),
+      (-75, "white"),
+      (40, "navy"),
+      (110, "gold"),
+      (250, "gold"),
+    ] {
+      expect film.ends_with(at, at, rgb(color))
+    }
+  })
+}
+
+test "a painting that falls short is still written, and is blobby" with scenarios {
+  with_tool(() => {
+    film = painted("-n 5", document(squares), "short of the", exit_code: 1)
+    expect film.ends_with(0, -220, rgb("navy")) and film.ends_with(-295, -295, rgb("white"))
+  })
+}
+
+const triangle = "d='M20 80L50 20L80 80Z'"
+
+test "a half-transparent triangle is on its background's navy" with scenarios {
+  body = `<style>.back{fill:navy} g{color:white} .mark{fill:currentColor}</style>`
+    + `<rect class="back" width="100%" height="100%"/>`
+    + "<g opacity='0.5'><path class='mark' {triangle}/></g>"
+  with_tool(() => {
+    film = painted("", document(body), "left out a background rectangle")
+    expect film.ends_with(0, 0, rgb("navy").mix(rgb("white"), 0.5))
+    expect film.ends_with(250, -250, rgb("navy"))
+  })
+}
+
+test "a background changes only the paper, and --paper replaces it" with scenarios {
+  background = "<rect width='100' height='100' fill='red' fill-opacity='0.2'/>"
+  with_tool(() => {
+    behind = document(background + squares)
+    expect run_command("--paint -t 9 -z 2", input: behind).stdout
+      == run_command("--paint -t 9 -z 2 --paper #fcc", input: document(squares)).stdout
+    expect run_command("--paint -t 9 --paper White", input: behind).stdout
+      == run_command("--paint -t 9", input: document(squares)).stdout
+  })
+}
+
+test "the wheels, the pen and the lens's rim are light on dark paper, and dark on light"
+    with scenarios {
+  (paper, is_dark) = each([("white", false), ("gold", false), ("navy", true), ("#666", true)])
+  with_tool(() => {
+    film = painted("-t 9 -z 2 --paper {paper}", document(two_lines))
+    lens_rim = film.shapes[film.shapes.size - 1]
+    for shape in film.stage.rims + film.stage.arms + film.stage.pens + [lens_rim] {
+      brighter = (shape.stroke_color() - rgb(paper)).dot(rgb("white")) / 255.0
+      expect if is_dark { brighter > 100.0 } else { brighter < -100.0 }
+    }
+  })
+}
+
+test "bare path data is painted as black lines 3.5 px wide, with no fill" with scenarios {
+  side = each("1", "9000")
+  with_tool(() => {
+    film = painted("-t 0.2", "M0 0H{side}V{side}H0Z")
+    expect film.ends_with(0, 299, rgb("black")) and film.ends_with(0, 298, rgb("white"))
+    expect film.ends_with(0, 301, rgb("black")) and film.ends_with(0, 302, rgb("white"))
+  })
+}
+
+test "an open stroke's fill is closed by an edge with no line on it" with scenarios {
+  with_tool(() => {
+    film =
+      painted("", document("<path d='M0 0V60H60V0' fill='gold' stroke='red' stroke-width='4'/>"))
+    expect film.ends_with(0, -297, rgb("gold")) and film.ends_with(0, -303, rgb("white"))
+    expect film.ends_with(0, 285, rgb("red")) and film.ends_with(0, 315, rgb("red"))
+  })
+}
+
+test "a lone circle, whose pen never lifts, is painted as its loop ends" with scenarios {
+  with_tool(() => {
+    film = painted("", document("<circle r='9' fill='navy'/>"))
+    expect film.ends_with(0, 0, rgb("navy"))
+    expect is_about(film.color_at(point(0.0, 0.0), 0.9999), rgb("white").mix(rgb("navy"), 0.16))
+  })
+}
+
+test "a dot is painted, and so is a line of any width" with scenarios {
+  shape = each(
+    "d='M5 5Z' stroke-width='9'",
+    "d='M0 0H1' stroke-width='1e308' transform='scale(9)'",
+    "d='M0 0H1e-320'",
+  )
+  with_tool(() => {
+    expect painted("-t 9", document("<path stroke='red' {shape}/>")).ends_with(0, 4, rgb("red"))
+  })
+}
+
+test "painting changes no tour, circle, report or exit code" with scenarios {
+  options = each("-t 9", "-n 5", "-t 9 -o nowhere/out.svg")
+  with_tool(() => {
+    input = document(squares + two_lines)
+    (plain, run) =
+      (run_command(options, input: input), run_command("--paint {options}", input: input))
+    expect run == CommandResult { ..plain, stdout: run.stdout }
+    if plain.stdout == "" { return }
+
+    (before, after) = (player.load(plain.stdout).stage, player.load(run.stdout).stage)
+    expect after.ink() == before.ink() and after.rotations() == before.rotations()
+  })
+}
+
+test "paper that's unreadable, not opaque or without --paint is refused" with scenarios {
+  options = each(
+    "--paper black",
+    "--paint --paper #ffffff80",
+    "--paint --paper transparent",
+    "--paint --paper currentColor",
+    "--paint --paper blackish",
+  )
+  with_tool(() => {
+    run = run_command(options, input: document(two_lines))
+    expect run.exit_code == 2 and run.stdout == "" and run.stderr.contains("--paper")
+  })
+}
