@@ -18,6 +18,10 @@ pub data Line { coat: Coat, width: F64, is_fixed: Bool = false }
 // A fill or a line that doesn't show is none. `ink` is opaque.
 pub data Coloring { ink: Color, fill: Coat?, is_even_odd: Bool = false, line: Line? }
 
+pub fn Coloring.has_guess(self) -> Bool {
+  @fill?.is_guess is some(true) or @line?.coat.is_guess is some(true)
+}
+
 pub const of_bare_path = Coloring {
   ink: black,
   fill: none,

@@ -198,6 +198,7 @@ fn read_picture(options: Options) -> Picture {
     // A picture's shapes need only ASCII, so its titles and comments may be in an older encoding.
     found = picture.parse(contents.utf8_lossy())
     mention(found.notices)
+    if paints_a_guess(found, options) { mention([:unread_paint]) }
     found.scaled()
   } catch e {
     message: Text = match e {
@@ -209,6 +210,12 @@ fn read_picture(options: Options) -> Picture {
 
     fail Failure { exit_code: bad_input, message }
   }
+}
+
+// Returns whether a color or a width that couldn't be read will be painted.
+fn paints_a_guess(found: Picture, options: Options) -> Bool {
+  is_paper_guessed = options.paper is none and found.background?.is_guess is some(true)
+  options.paint and (is_paper_guessed or found.colorings.any(each => each.has_guess()))
 }
 
 fn mention(notices: [Notice]) {

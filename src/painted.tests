@@ -79,6 +79,48 @@ test "a half-transparent triangle is on its background's navy" with scenarios {
   })
 }
 
+const warning = "epicycles: some paint can't be read, so check the colors\n"
+
+test "a gradient is painted gray, with a warning" with scenarios {
+  body = `<linearGradient id="g"><stop stop-color="red"/><stop offset="1" stop-color="blue"/>`
+    + "</linearGradient><path fill='url(#g)' {triangle}/>"
+  with_tool(() => {
+    film = painted("--paper black", document(body), warning)
+    expect film.ends_with(0, 0, rgb("#808080")) and film.ends_with(250, -250, rgb("black"))
+  })
+}
+
+test "the warning comes just when paint that can't be read gets painted" with scenarios {
+  shaded = "<rect width='100' height='100' fill='url(#g)'/>"
+  (options, before, attributes, warns) = each([
+    ("--paint", "", "stroke='reddish'", true),
+    ("--paint", "", "stroke='red' stroke-width='1mm'", true),
+    ("--paint", "", "fill='currentColor' color='var(--a)'", true),
+    ("--paint", shaded, "", true),
+    ("--paint --paper red", shaded, "", false),
+    ("", shaded, "fill='url(#g)'", false),
+    ("--paint", "", "stroke-width='1mm' color='reddish'", false),
+    ("--paint", "", "stroke='url(#g)' stroke-width='0'", false),
+    ("--paint", "", "stroke='red' fill='url(#g)' fill-opacity='0'", false),
+    ("--paint", "<circle r='9' fill='url(#g)' visibility='hidden'/>", "", false),
+  ])
+  with_tool(() => {
+    run = run_command("-t 9 {options}", input: document("{before}<path {attributes} {triangle}/>"))
+    expect run.exit_code == 0 and run.stderr.contains(warning) == warns
+  })
+}
+
+test "the warning comes once, after the others and before the report" with scenarios {
+  body = "<style>@a;</style><rect width='100' height='100' fill='url(#g)'/>"
+    + "<g mask='url(#m)' fill='url(#g)' stroke='url(#g)'><circle r='1'/><circle r='2'/></g>"
+  with_tool(() => {
+    [rules, background, clips, report] =
+      run_command("-t 9", input: document(body)).stderr.lines() else panic("expected four lines")
+    expect run_command("-t 9 --paint", input: document(body)).stderr
+      == "{rules}\n{background}\n{clips}\n{warning}{report}\n"
+  })
+}
+
 test "a background changes only the paper, and --paper replaces it" with scenarios {
   background = "<rect width='100' height='100' fill='red' fill-opacity='0.2'/>"
   with_tool(() => {
