@@ -55,3 +55,38 @@ case $off_center in
   'data-pen="0.0'*) ;;
   *) echo "the pen leaves the center of the lens: $off_center"; exit 1 ;;
 esac
+
+# Chromium shows the same color at a spot of the painting as at that spot of the picture itself.
+# The picture is centered and 600 across, so scaling leaves it as it is.
+cat > picture.svg <<'END'
+<svg xmlns='http://www.w3.org/2000/svg'>
+<path fill='navy' d='M-300-300H150V150H-300Z M-150-150V0H0V-150Z'/>
+<rect x='75' y='75' width='225' height='225' fill='gold' fill-opacity='0.4' stroke='red' stroke-width='30'/>
+</svg>
+END
+"$PROGRAM" picture.svg --paint --zoom 4 -o painted.svg 2> report
+
+# Takes a file, a spot, a time in seconds, and a name for the screenshot.
+look() {
+  with_script "
+    svg.setCurrentTime($3)
+    svg.getElementById('wheels')?.remove()
+    svg.setAttribute('viewBox', '$2 0.5 0.5')" < "$1" > "$4.svg"
+  screenshot "$4"
+}
+
+for spot in '-200 -200' '-75 -75' '120 120' '310 200'; do
+  look picture.svg "$spot" 0 expected
+  for time in 0.5 19.99; do
+    look painted.svg "$spot" $time found
+    cmp -s found.png expected.png || { echo "the paint is wrong at $spot after $time s"; exit 1; }
+  done
+done
+
+# A half-transparent line has opaque ink until its shape's second stroke ends, and then its paint.
+echo "<svg><path d='M-300-9H300M300 9H-300' fill='none' stroke='#ffc857' stroke-opacity='0.5'/></svg>" \
+  | "$PROGRAM" --paint -t 0.1 > lines.svg 2> report
+look lines.svg '0 -9.25' 12 inked
+look lines.svg '0 -9.25' 19.99 finished
+cmp -s inked.png ink.png || { echo "the line isn't inked before its shape is finished"; exit 1; }
+! cmp -s finished.png ink.png || { echo "the ink doesn't give way to paint"; exit 1; }
