@@ -59,6 +59,21 @@ test "a navy square has an open hole, and a gold square over its corner" with sc
   })
 }
 
+// The inner square is open, so the tour draws it backward from some of its corners.
+test "a hole follows the fill rule, whichever way the pen goes round" with scenarios {
+  (start, is_against, rule) = (each(0..4), each(true, false), each("nonzero", "evenodd"))
+  corners: List<Text> = ["20 20", "60 20", "60 60", "20 60"]
+  clockwise = corners[start..] + corners[..start]
+  inner = (if is_against { clockwise.reversed() } else { clockwise }).join(" ")
+  outer = each("M0 0H80V80H0Z", "M0 0H80V80H0")
+  with_tool(() => {
+    film = painted("-t 9", document("<path fill-rule='{rule}' d='{outer} M{inner}'/>"))
+    is_open = is_against or rule == "evenodd"
+    expect film.ends_with(0, 0, rgb(if is_open { "white" } else { "black" }))
+    expect film.ends_with(0, 220, rgb("black"))
+  })
+}
+
 test "a painting that falls short is still written, and is blobby" with scenarios {
   with_tool(() => {
     film = painted("-n 5", document(squares), "short of the", exit_code: 1)
