@@ -47,7 +47,34 @@ pub fn render(fit: Fit, runs: [Run], style: Style) -> Text {
 
   claim before joints(circles) { identical(circles, fit.chain.circles[..]) }
   claim before wheels(kept, _, _) { identical(kept, fit.chain) }
-  claim drawing returned _ and joints returned _ and (lens returned _) == (style.zoom is not none)
+  claim joints returned _ and (lens returned _) == (style.zoom is not none)
+
+  // Paint is made from that same ink, and takes the plain drawing's place just when it's asked for.
+  claim before Painting.patches(planned, inked, lines) {
+    identical(some(planned), style.painting)
+      and inked == runs
+      and any ink returned made { identical(lines, made[..]) }
+  }
+
+  claim before paint(patches, _, sample_count, _) {
+    sample_count == fit.trace.size
+      and any Painting.patches returned made { identical(patches, made[..]) }
+  }
+
+  claim before colored_ink(lines, inked, passes, patches, sample_count, _) {
+    any ink returned made { identical(lines, made[..]) }
+      and inked == runs
+      and style.painting is some(planned)
+      and passes == planned.passes
+      and any Painting.patches returned made { identical(patches, made[..]) }
+      and sample_count == fit.trace.size
+  }
+
+  claim if style.painting is none {
+    drawing returned _ and paint never called
+  } else {
+    paint returned _ and colored_ink returned _ and drawing never called
+  }
 
   timing = "dur='{number(style.loop_time.float_seconds(), 6)}s' repeatCount='indefinite'"
 

@@ -141,6 +141,13 @@ fn draw(found: Picture, options: Options) -> Drawing {
 }
 
 fn plan_painting(found: Picture, visits: [Visit], options: Options) -> Painting? {
+  claim (result is not none) == options.paint
+  claim if result is some(planned) {
+    identical(planned.colorings, found.colorings)
+      and planned.passes == painting.passes(visits, found.owners)
+      and if options.paper is some(paper) { planned.paper == paper }
+  }
+
   if not options.paint { return none }
 
   Painting {
@@ -177,6 +184,9 @@ fn read_picture(options: Options) -> Picture {
 
   // All that the parser has to mention is said, even if the picture is then refused.
   claim after picture.parse(_) returned parsed { mention(parsed.notices) called }
+  claim after picture.parse(_) returned parsed {
+    if paints_a_guess(parsed, options) { mention([:unread_paint]) called }
+  }
 
   source = options.file?.path()
   {

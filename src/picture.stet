@@ -66,6 +66,11 @@ fn compose(shown: [Shape], has_skipped_rules: Bool) -> Picture {
   claim result.notices.has(:ignored_clips) == shown[first..].any(shape => shape.is_clipped)
   claim every i in 1..result.notices.size { Int(result.notices[i - 1]) < Int(result.notices[i]) }
 
+  // The shapes keep their order and their colors, and only a background's fill becomes paper.
+  claim identical(result.colorings, shown[first..].map(shape => shape.coloring))
+  claim identical(result.owners, owners(shown[first..]))
+  claim identical(result.background, if first == 1 { shown[0].coloring.fill } else { none })
+
   has_background = shown.size > 1 and shown[0].fills_page
   drawn = if has_background { shown[1..] } else { shown }
   var notices = List<Notice>()
@@ -82,6 +87,11 @@ fn compose(shown: [Shape], has_skipped_rules: Bool) -> Picture {
 }
 
 fn owners(drawn: [Shape]) -> List<Size> {
+  // Each shape owns as many strokes as it has, and they come shape by shape.
+  claim every i, shape in drawn { result.count_of(i) == shape.strokes.size }
+  claim every owner in result { owner < drawn.size }
+  claim every i in 1..result.size { result[i - 1] <= result[i] }
+
   var found = List<Size>()
   for i, shape in drawn { found.grow_by(shape.strokes.size, i) }
   found
