@@ -41,6 +41,17 @@ pub fn parse(text: Str) -> Picture {
 
 // Centers the picture, and scales its strokes and their widths to pixels.
 pub fn Picture.scaled(self) -> Picture {
+  // Each stroke stays with its shape, and each shape keeps its place and its colors.
+  claim if succeeds {
+    result.owners == @owners
+      and identical(result.background, @background)
+      and result.colorings.size == @colorings.size
+      and every i, shape in result.colorings {
+        identical(shape.fill, @colorings[i].fill)
+          and identical(shape.line?.coat, @colorings[i].line?.coat)
+      }
+  }
+
   bounds = geometry.picture_bounds(@strokes)
   Picture {
     ..self,
