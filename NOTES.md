@@ -47,6 +47,6 @@
 - A width of 0 is 0 in any unit, and a negative one can't be read. A line that would be over a billion px wide is painted that wide. A picture that's a single point isn't scaled, and nor are its widths.
 - An opacity may be a percentage, and is kept between 0 and 1. One that can't be read counts as 1, with no warning.
 - A painted loop isn't closed by a line, so with few circles it may have a gap where the pen left one.
-- The guide lies under all paint, and a shape's part of it goes when that shape is painted.
+- The guide lies under all paint, and a shape's part of it goes when that shape is painted. The last loop's painting fades above the new one's paint, so a shape that's finished early in a loop doesn't jump in front of it.
 - A background that can't be read makes gray paper and gets the warning, unless `--paper` replaces it.
 - `--out` can't be the picture's own file, whether that's named or redirected with `<`. Through a pipe or `<>`, the command can't tell.
