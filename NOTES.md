@@ -1,7 +1,7 @@
 # Notes
 
 ## Open questions
-- **Should a shape that paints nothing still be toured?** One whose only stroke has a width of 0, or whose `currentColor` is transparent, is toured, since painting may change no tour. With `--paint` its ink gives way to nothing.
+- **Does a fill with no area count as painting nothing?** A browser shows nothing for `<path d="M0 0H9"/>`, which has the default fill and no stroke. It's still toured, since it has a fill and the ticket named only widths of 0 and transparent colors.
 
 ## Rules that must always hold
 1. Each stroke is toured exactly once, from end to end.
@@ -17,6 +17,9 @@
 11. Paint comes only from the pen's trace, and no shape is painted in a loop before its last stroke is finished.
 12. Away from edges, the finished painting has the picture's colors, as README.md says they're read.
 13. Painting changes no tour, circle, report or exit code.
+14. In every loop, the finished drawing stays whole for at least the hold.
+15. No wheel ever stops or changes speed.
+16. A hold of `0s` changes nothing.
 
 ## Other rules that a user would notice
 - The picture is an SVG file, or bare SVG path data. A file that starts with UTF-16's byte order mark is refused, with advice to save it as UTF-8.
@@ -24,7 +27,7 @@
 - There's no limit on how far the pen swings off the ink between samples.
 - There's no limit on circles unless the user gives one. A drawing that falls short is still written.
 - Each subpath is a stroke, and a filled shape gives its outline, even if it has no area. One with no length is a dot.
-- Shapes that are hidden, wholly transparent, squashed flat by a transform or inside `<defs>`, or have neither fill nor stroke, are left out.
+- Shapes that are hidden, squashed flat by a transform or inside `<defs>`, or paint nothing, are left out, with or without `--paint`. A stroke of width 0 paints nothing, and nor does a wholly transparent paint, even through `currentColor`.
 - Dashes, markers, clips, masks, `paint-order`, `vector-effect`, animations and namespaces are ignored, as are colors and line widths without `--paint`. So is an element that browsers don't know, such as Inkscape's `<flowRoot>`.
 - A `<style>` is applied wherever it stands, with CSS's priority. A property does the same there as in `style`.
 - A `<style>` whose `media` is anything but empty, `all` or `screen` is skipped with a warning, even if it has no rules. Case and spaces around the word don't matter.
@@ -37,13 +40,14 @@
 - The warnings come even if the picture then has no strokes or can't be saved. A picture that can't be read gets only its error.
 - A picture is refused, rather than partly drawn, if it shows `<text>`, `<use>`, `<image>`, `<switch>`, `<foreignObject>` or a nested `<svg>`, or has a shape measured in a unit other than px, apart from those percentages. So is one with a `transform-origin` or `transform-box`, with `d`, `rotate`, `scale`, `translate` or `offset-path` in a `style` or a sheet, or with an XML entity of its own in a shape, a group or a sheet that's applied. A part that's hidden only by its `visibility` or its paint still counts for this.
 - A line may be drawn from either end, and a loop from any of its points.
-- The pen slows for bends and stops at each stroke's ends, which takes far fewer circles. It keeps one speed only if the picture is a single smooth loop.
-- A sample's miss is measured to where the pen should be at that moment, and samples on hops count too.
+- The pen slows for bends and stops at each stroke's ends, which takes far fewer circles. It keeps one speed only if the picture is a single smooth loop and there's no hold.
+- The pen ends its last stroke before the hold, and is early by no more than its last hop and a fiftieth of the loop. It spends the hold on that hop, slowed to fill it, or rests if the hop has no length. A hop that already outlasts the hold isn't hurried.
+- A sample's miss is measured to where the pen should be at that moment, and samples on hops and in the hold count too.
 - Circles are written to 5 decimal places and measured as written, so a tolerance under about 0.005 px may fall short. Ink is written to 3.
 - Only the 200 largest circles show a rim and an arm. The rest still turn and carry the pen.
 - As a loop begins, the finished drawing fades to a faint guide. A viewer that doesn't animate shows it finished.
 - Bare path data is one shape, so its ink gives way to paint all at once. Its lines are 3.5 px wide after scaling.
-- A `<line>` is never filled, as in SVG. A shape with no fill and a stroke of width 0 is inked in that stroke's color.
+- A `<line>` is never filled, as in SVG, so one that shows no stroke is left out.
 - A width of 0 is 0 in any unit, and a negative one can't be read. A line that would be over a billion px wide is painted that wide. A picture that's a single point isn't scaled, and nor are its widths.
 - An opacity may be a percentage, and is kept between 0 and 1. One that can't be read counts as 1, with no warning.
 - A painted loop isn't closed by a line, so with few circles it may have a gap where the pen left one.
