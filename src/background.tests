@@ -70,6 +70,8 @@ test "a background has square corners and a fill, and shows no stroke" {
     ("stroke='red'", "stroke='none'", true),
     ("stroke='red'", "stroke='transparent'", true),
     ("stroke='red'", "style='stroke-opacity: 0'", true),
+    ("stroke='currentColor'", "color='transparent'", true),
+    ("fill='currentColor'", "color='transparent'", false),
     ("stroke-width='0px'", "stroke='red'", true),
     ("stroke-width='0'", "stroke='red' stroke-width='0.1mm'", false),
     ("stroke='red'", "fill='none'", false),
@@ -103,6 +105,7 @@ test "the page is the viewBox, or else the root's size in px" {
 test "only the first shape that shows is a background, and only if another shows" {
   rect = "<rect width='100' height='50'/>"
   unseen = "<circle r='9' fill='none'/><circle r='0'/><path/><defs>{emblem}</defs>"
+    + "<circle r='9' fill='none' stroke='red' stroke-width='0'/>"
   (body, count, notices) = each([
     (rect, 1, 0),
     (unseen + rect + unseen, 1, 0),

@@ -103,7 +103,7 @@ test "the declaration that CSS's cascade picks is the one that's used" (
   for node in nodes {
     moved = offset + winner(rules, groups + [node])
     if node.kind is :line {
-      body.add("<line x2='1' {node.attributes()}/>")
+      body.add("<line x2='1' stroke='red' {node.attributes()}/>")
       expected.push(F64(moved))
     } else {
       body.add("<{node.kind.name} {node.attributes()}>")
@@ -164,8 +164,8 @@ test "a property does the same in an attribute, a style and a sheet" {
   expect not can_be_attribute or outcome(template.replace("@", "{name}='{value}'")) == in_style
 }
 
-const kept = "<line x2='1'/>"
-const marked = "<g><line x2='2' class='k é-1' id='i'/></g>"
+const kept = "<line x2='1' stroke='red'/>"
+const marked = "<g><line x2='2' stroke='red' class='k é-1' id='i'/></g>"
 
 test "a sheet applies wherever it stands, and however it's written" {
   sheet = each(
@@ -237,8 +237,9 @@ test "a sheet for other media is skipped and mentioned, and the next one still a
     ("screen and (min-width: 1px)", false),
     ("not all", false),
   ])
-  sheets = "<style media='{media}'>.k \{ display: none }</style><style>.off \{ fill: none }</style>"
-  expect outcome("{sheets}{kept}{marked}<line x2='3' class='off'/>")
+  sheets =
+    "<style media='{media}'>.k \{ display: none }</style><style>.off \{ stroke: none }</style>"
+  expect outcome("{sheets}{kept}{marked}<line x2='3' stroke='red' class='off'/>")
     == if applies { outcome(kept) } else { outcome(kept + marked).replace("[]", mention) }
 }
 

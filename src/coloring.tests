@@ -25,7 +25,7 @@ test "a fill is CSS's color, at the product of its opacities" {
     ("color='red'", "fill='currentColor' color='currentColor'", "#ff0000 1"),
     ("color='red' fill='currentColor'", "color='blue'", "#0000ff 1"),
     ("color='red' fill='currentColor'", "color='initial'", "#000000 1"),
-    ("color='transparent'", "fill='currentColor'", "none"),
+    ("color='transparent' stroke='red'", "fill='currentColor'", "none"),
     ("color='red'", "", "#000000 1"),
     (
       "opacity='0.5' fill-opacity='0.1'",
@@ -84,7 +84,6 @@ test "the ink is the stroke's color if that shows, or else the fill's, and is op
     ("stroke='red' stroke-width='0'", "#0000ff"),
     ("stroke='red' stroke-opacity='0'", "#0000ff"),
     ("stroke='currentColor' color='#f000'", "#0000ff"),
-    ("stroke='red' stroke-width='0' fill='none'", "#ff0000"),
     ("fill='url(#g)'", "#808080"),
   ])
   expect "{of_shape("fill='#00f8' opacity='0.5'", shape).ink}" == expected
@@ -116,7 +115,8 @@ test "paint is the same from an attribute, a style and a sheet" {
 test "each stroke knows its shape, and a background leaves only its fill" {
   found = picture.parse("""
     <svg viewBox='0 0 9 9' opacity='0.5'><rect width='9' height='9' fill='navy'/>
-    <path d='M0 0H1M0 1H1' fill='red'/><circle r='1' fill='none'/><line x2='1' fill='blue'/></svg>
+    <path d='M0 0H1M0 1H1' fill='red'/><circle r='1' fill='none'/>
+    <line x2='1' fill='red' stroke='blue'/></svg>
     """)
   expect found.owners == [0, 0, 1] and described(found.background) == "#000080 0.5"
   expect found.colorings.map(shape => "{shape.ink} {described(shape.fill)}")

@@ -124,6 +124,20 @@ test "a sheet for print is skipped, and that's mentioned" with scenarios {
   expect_report(body, "{rule_notice}epicycles: 2 strokes, 600 px of hops")
 }
 
+const unpainted = `<path d="M0 90H90" fill="none" stroke="red" stroke-width="0"/>`
+  + `<g color="transparent"><circle cx="60" cy="60" r="20" fill="currentColor"/></g>`
+
+test "a shape that paints nothing is left out, with or without --paint" with scenarios {
+  options = each("", "--paint")
+  with_tool(() => {
+    run = run_command(options, input: "<svg>{two_lines}{unpainted}</svg>")
+    expect run.exit_code == 0 and run.stderr.starts_with("epicycles: 2 strokes, 600 px of hops")
+    expect run == run_command(options, input: "<svg>{two_lines}</svg>")
+    expect run_command(options, input: "<svg>{unpainted}</svg>")
+      == refusal("the picture has no strokes")
+  })
+}
+
 const background_notice = "epicycles: left out a background rectangle\n"
 
 test "a white rectangle behind the emblem is left out" with scenarios {

@@ -211,17 +211,17 @@ fn enter(parent: Scope, element: Element, edit shown: List<Shape>) -> Scope {
 
   if scope.draws_children { return scope }
 
+  // SVG never fills a <line>, though the pen's trace of one may have an inside.
+  var look = copy scope.look
+  if kind == "line" { look.fill.source = :nothing }
+
   outline = shapes.outline(element, scope.page)
-  if scope.look.shows() and not outline.is_empty() {
+  if look.coloring(scope.transform.mean_scale()) is some(colored) and not outline.is_empty() {
     strokes = outline.map(line => Stroke { points: line.points.map(p => scope.transform.apply(p)) })
     fills_page = shapes.is_square_cornered(element)
-      and scope.look.shows_only_fill()
+      and colored.line is none
       and scope.page is some(page)
       and page.is_covered_by(strokes[0])
-    var colored = scope.look.coloring(scope.transform.mean_scale())
-
-    // SVG never fills a <line>, though the pen's trace of one may have an inside.
-    if kind == "line" { colored.fill = none }
     shown.push(Shape { strokes, coloring: colored, is_clipped: scope.is_clipped, fills_page })
   }
 

@@ -8,7 +8,7 @@ test "an editor's file is read, with its groups' transforms" {
   document = """
     \u{feff}<?xml version="1.0" encoding="UTF-8"?>
     <!DOCTYPE svg PUBLIC "-//W3C//DTD SVG 1.1//EN" "svg11.dtd">
-    <svg viewBox="0 0 99 99">
+    <svg viewBox="0 0 99 99" stroke="red">
       <title>Lines &amp; more</title>
       <!-- <path d="M9 9H0"/> -->
       <defs><g><path d="M8 8H0"/></g><text>unused</text></defs>
@@ -70,6 +70,10 @@ const switches: List<(Text, Text, Text, Text)> = [
   ("", "fill-opacity", "1%", "0%"),
   ("fill-opacity='0'", "fill-opacity", "initial", "inherit"),
   ("fill='none' stroke='red' stroke-opacity='0'", "stroke-opacity", ".5", "-1"),
+  ("fill='none' stroke='red'", "stroke-width", "0.01", "0"),
+  ("fill='none' stroke='red' stroke-width='0mm'", "stroke-width", "initial", "inherit"),
+  ("fill='currentColor'", "color", "reddish", "transparent"),
+  ("fill='none' stroke='currentColor' color='#f000'", "color", "initial", "currentColor"),
 ]
 
 test "the declaration that wins decides whether a shape is drawn, however it's spelled" {
@@ -99,6 +103,16 @@ test "a shape is drawn just when its fill or its stroke can be seen" {
   expect is_drawn(paints, opacities) == shows and is_drawn(opacities, paints) == shows
 }
 
+test "a <line> is drawn just when its stroke can be seen, since it's never filled" {
+  (paint, count) = each([
+    ("stroke='red'", 1),
+    ("fill='red'", 0),
+    ("stroke='red' stroke-width='0'", 0),
+    ("stroke='currentColor' color='transparent'", 0),
+  ])
+  expect strokes_of("<svg><line x2='1' {paint}/></svg>").size == count
+}
+
 test "nothing shows in a group that's transparent or squashed flat" {
   group = each("opacity='0'", "transform='scale(0)'", "transform='matrix(1 2 2 4 0 0)'")
   expect not is_drawn(group, "opacity='1' visibility='visible' stroke='red'")
@@ -124,9 +138,9 @@ test "a clip or a mask is mentioned just when it's on or around a shape that's d
     ("<g {clip}><circle r='1' fill='none'/><circle r='1' display='none'/></g>", false),
     ("<defs><circle r='1' {clip}/></defs>", false),
   ])
-  found = parse("<svg><clipPath id='c'><circle r='7'/></clipPath>{body}<line x2='1'/></svg>")
+  found = parse("<svg><clipPath id='c'><circle r='7'/></clipPath>{body}<path d='M0 0H1'/></svg>")
   expect found.notices == if clips and is_around_shape { [:ignored_clips] } else { [] }
-  expect found.strokes == strokes_of("<svg>{body.replace(clip, "")}<line x2='1'/></svg>")
+  expect found.strokes == strokes_of("<svg>{body.replace(clip, "")}<path d='M0 0H1'/></svg>")
 }
 
 expect parse("<svg mask='url(#m)'><circle r='1'/></svg>").notices == [:ignored_clips]
@@ -172,7 +186,7 @@ fn as_attributes(style: Str) -> Text { style.replace(": ", "='").replace(";", "'
 fn each_shape() -> Text {
   others: List<Text> = [
     "path d='M0 0H5'",
-    "line x2='5'",
+    "line x2='5' stroke='red'",
     "polyline points='0 0 5 1'",
     "polygon points='0 0 5 1 2 2'",
   ]
@@ -246,7 +260,7 @@ test "a picture is drawn whatever elements its metadata has" {
     "<metadata><{first}><{second}/></{first}></metadata>",
     "<metadata><{first}/></metadata><{second}><![CDATA[ > </{second}> ]]><line x2='9'/></{second}>",
   )
-  expect strokes_of("<svg>{aside}<line x2='1'/></svg>") == [stroke([(0, 0), (1, 0)])]
+  expect strokes_of("<svg stroke='red'>{aside}<line x2='1'/></svg>") == [stroke([(0, 0), (1, 0)])]
 }
 
 test "what XML doesn't count as markup isn't taken for it" {
@@ -259,7 +273,8 @@ test "what XML doesn't count as markup isn't taken for it" {
     ("<!DOCTYPE svg [<!ENTITY unused \"{inner}\">]>", ""),
     ("<!DOCTYPE svg SYSTEM \"{inner}\" [<!--{inner}--><?note {inner}?>]>", ""),
   ])
-  expect strokes_of("{prolog}<svg>{aside}<line x2='1'/></svg>") == [stroke([(0, 0), (1, 0)])]
+  expect strokes_of("{prolog}<svg stroke='red'>{aside}<line x2='1'/></svg>")
+    == [stroke([(0, 0), (1, 0)])]
 }
 
 const scraps: List<Text> = [

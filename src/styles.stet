@@ -58,20 +58,6 @@ pub data Paint { source: Source, opacity: F64 = 1.0 }
 // currentColor is inherited as a word, so it means the `color` of the shape that's painted.
 pub type Source = nothing | solid(Color) | current_color | unreadable
 
-pub fn Look.shows(self) -> Bool { @is_visible and (@fill.shows() or @stroke.shows()) }
-
-pub fn Look.shows_only_fill(self) -> Bool {
-  @fill.shows() and not (@stroke.shows() and @stroke_width != some(0.0))
-}
-
-fn Paint.shows(self) -> Bool {
-  @opacity > 0.0 and match @source {
-    :nothing => false
-    :solid(color) => color.alpha() > 0
-    :current_color | :unreadable => true
-  }
-}
-
 pub fn Look.inherited_by(self, element: Element) -> Look {
   inherits_opacity = written(element, "opacity")?.lower_ascii() is some("inherit")
   own_opacity = if inherits_opacity { @own_opacity } else { opacity(element, "opacity") else 1.0 }
@@ -133,25 +119,24 @@ fn opacity(element: Element, name: Str) -> F64? {
   (if text.ends_with("%") { amount / 100.0 } else { amount }).clamp(0.0, 1.0)
 }
 
-// `scale` is how much the shape's transforms widen a line.
-pub fn Look.coloring(self, scale: F64) -> Coloring {
-  (fill, stroke) = (@coat(@fill), @coat(@stroke))
+// This is none for a shape that paints nothing. `scale` is how much its transforms widen a line.
+pub fn Look.coloring(self, scale: F64) -> Coloring? {
+  if not @is_visible { return none }
+
   var line: Line? = none
-  if stroke is some(coat) and coat.opacity > 0.0 and @stroke_width != some(0.0) {
+  if @coat(@stroke) is some(coat) and @stroke_width != some(0.0) {
     line = Line {
       coat: Coat { ..coat, is_guess: coat.is_guess or @stroke_width is none },
       width: (@stroke_width else 1.0) * scale,
     }
   }
 
-  Coloring {
-    ink: (line?.coat else fill else stroke)?.color else coloring.black,
-    fill: if fill is some(coat) and coat.opacity > 0.0 { coat } else { none },
-    is_even_odd: @is_even_odd,
-    line,
-  }
+  fill = @coat(@fill)
+  topmost = try (line?.coat else fill)
+  Coloring { ink: topmost.color, fill, is_even_odd: @is_even_odd, line }
 }
 
+// This is none if the paint is missing or wholly transparent.
 fn Look.coat(self, paint: Paint) -> Coat? {
   found: Color? = match paint.source {
     :nothing => return none
@@ -161,11 +146,10 @@ fn Look.coat(self, paint: Paint) -> Coat? {
   }
 
   color = found else coloring.gray
-  Coat {
-    color: color.with_alpha(255),
-    opacity: F64(color.alpha()) / 255.0 * paint.opacity * @opacity,
-    is_guess: found is none,
-  }
+  strength = F64(color.alpha()) / 255.0 * paint.opacity * @opacity
+  if not (strength > 0.0) { return none }
+
+  Coat { color: color.with_alpha(255), opacity: strength, is_guess: found is none }
 }
 
 // Returns the name of a property that would move or reshape the element in a way that isn't read.
