@@ -1,5 +1,6 @@
 // Says where the pen should be at evenly spaced moments of one loop, and when it's on the paper.
 import ./geometry { Point, Stroke, distance }
+import ./hold { Hold, fewest_steps, no_hold }
 import ./pace { Pace }
 
 // The most time between samples, in a Pace's units. On a curve, a straight step then strays by
@@ -21,14 +22,14 @@ pub data Run { first: Size, last: Size }
 // sample to the next passes within `stray` of all that the tour has between them.
 pub data Samples { points: List<Point>, runs: List<Run>, stray: F64 }
 
-pub fn sample(tour: [Stroke], tolerance: F64) -> Samples {
+pub fn sample(tour: [Stroke], tolerance: F64, hold: Hold = no_hold) -> Samples {
   // The pen is lifted for every hop, and only a lone loop has none.
   claim lifts_for_hops(result, tour) or (tour is [only] and only.is_loop() and is_one_lap(result))
 
   // No detail that the tolerance calls for is lost between two samples.
   claim result.stray <= tolerance or result.stray <= finest_detail
 
-  is_steady = tour is [only] and only.is_loop() and is_smooth(only)
+  is_steady = hold.time == 0s and tour is [only] and only.is_loop() and is_smooth(only)
 
   // Finer samples follow the same motion, so they only cost the circles that the detail needs. This
   // ends, since a step can't stray by more than half its length.
@@ -37,7 +38,7 @@ pub fn sample(tour: [Stroke], tolerance: F64) -> Samples {
     samples = if is_steady {
       steady_lap(tour[0], fineness)
     } else {
-      sample_with_hops(tour, fineness)
+      sample_with_hops(tour, hold, fineness)
     }
 
     if samples.stray <= max(tolerance, finest_detail) { return samples }
@@ -72,7 +73,7 @@ fn is_smooth(line: Stroke) -> Bool {
   true
 }
 
-fn sample_with_hops(tour: [Stroke], fineness: Int) -> Samples {
+fn sample_with_hops(tour: [Stroke], hold: Hold, fineness: Int) -> Samples {
   require tour.size > 0
 
   claim lifts_for_hops(result, tour)
@@ -83,7 +84,7 @@ fn sample_with_hops(tour: [Stroke], fineness: Int) -> Samples {
     needs.push(steps_needed(hop_after(tour, i)))
   }
 
-  steps = stretch_to_power_of_two(needs).map(count => count * fineness)
+  steps = share_steps(needs, hold).map(count => count * fineness)
   var points = List<Point>(), runs = List<Run>(), stray = 0.0
   for i, stroke in tour {
     first = points.size
@@ -124,10 +125,23 @@ fn steps_needed(line: Stroke) -> Int {
   max((Pace(line).duration() / longest_step).ceil().to_int() else panic("a duration is finite"), 1)
 }
 
-// Scales the counts up alike, so that their total suits the fast Fourier transform.
-fn stretch_to_power_of_two(needs: [Int]) -> List<Int> {
+// Gives each stroke and hop at least the steps that it needs, with a total that suits the fast
+// Fourier transform. The last hop is slowed to fill the hold, so the wheels never have to pause.
+fn share_steps(needs: [Int], hold: Hold) -> List<Int> {
+  if hold.time == 0s { return stretch(needs, power_of_two_from(needs.sum())) }
+
+  (drawing, last_hop) = (needs[..needs.size - 1], needs[needs.size - 1])
+  var total = fewest_steps
+  loop {
+    pen_up = max(last_hop, hold.steps(total))
+    if drawing.sum() + pen_up <= total { return stretch(drawing, total - pen_up) + [pen_up] }
+    total *= 2
+  }
+}
+
+// Scales the counts up alike, to this total.
+fn stretch(needs: [Int], total: Int) -> List<Int> {
   needed = needs.sum()
-  total = power_of_two_from(needed)
   var steps = List<Int>(), carry = 0
   for need in needs {
     due = need * total + carry

@@ -1,14 +1,16 @@
 import ./geometry { direction, distance }
 import ./sketches { Sketch, distance_from, is_within, stroke }
 
+const half_hold = Hold { time: 10s, loop_time: 20s }
+
 test "the pen is only down on its stroke, and covers all of it" (sketch: Sketch) {
   tour = sketch.strokes()
-  expect_followed(tour, each(1.0, 0.1))
+  expect_followed(tour, each(1.0, 0.1), each(no_hold, half_hold))
 }
 
 // The points of a run are on its stroke, and the straight lines between them keep near it.
-fn expect_followed(tour: [Stroke], tolerance: F64) {
-  samples = sample(tour, tolerance)
+fn expect_followed(tour: [Stroke], tolerance: F64, hold: Hold = no_hold) {
+  samples = sample(tour, tolerance, hold)
   closed = samples.points + [samples.points[0]]
   expect samples.runs.size == tour.size and samples.stray <= tolerance
   for i, run in samples.runs {
@@ -53,7 +55,7 @@ test "finer samples follow the same motion, and stop at a twentieth of a pixel" 
 }
 
 test "the samples make a closed loop with no jolts" (sketch: Sketch) {
-  points = sample(sketch.strokes(), each(1.0, 0.1)).points
+  points = sample(sketch.strokes(), each(1.0, 0.1), each(no_hold, half_hold)).points
   expect (points.size & (points.size - 1)) == 0
   for i, p in points {
     (next, after) = (points[(i + 1) % points.size], points[(i + 2) % points.size])
@@ -67,7 +69,31 @@ test "a dot beside a long line still gets its own run" {
   expect samples.points[dot.first..dot.last + 1].all(p => p.x == 9.0 and p.y == 9.0)
 }
 
-expect stretch_to_power_of_two([1, 1]) == [1, 1]
-expect stretch_to_power_of_two([1, 6, 1, 2]) == [1, 10, 1, 4]
+expect share_steps([1, 1], no_hold) == [1, 1]
+expect share_steps([1, 6, 1, 2], no_hold) == [1, 10, 1, 4]
+
+test "the last hop fills the hold, unless it needs longer" {
+  quarter = Hold { time: 5s, loop_time: 20s }
+  expect share_steps([1, 1], quarter) == [95, 33]
+  expect share_steps([10, 20, 14, 40], quarter) == [20, 40, 28, 40]
+  expect share_steps([95, 2], quarter) == [95, 33] and share_steps([96, 2], quarter) == [191, 65]
+}
+
+type Percent = Int where 1 <= it <= 50
+
+test "the last stroke ends before the hold, and not long before" (sketch: Sketch, held: Percent) {
+  tour = sketch.strokes()
+  samples = sample(tour, each(1.0, 0.1), Hold { time: 1s * held, loop_time: 100s })
+  early = 1.0 - F64(held) / 100.0 - F64(samples.runs[tour.size - 1].last) / F64(samples.points.size)
+
+  // With no hold, a hop's share of the loop goes by the time that it takes.
+  var whole = 0.0
+  for i, line in tour {
+    whole += Pace(line).duration() + Pace(hop_after(tour, i)).duration()
+  }
+
+  last_hop = Pace(hop_after(tour, tour.size - 1)).duration()
+  expect 0.0 < early <= 0.02 + if last_hop == 0.0 { 0.0 } else { last_hop / whole }
+}
 
 expect not is_smooth(stroke([(0, 0), (300, 0), (300, 300), (0, 0)]))
