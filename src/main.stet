@@ -8,6 +8,7 @@ import ./animation { Style }
 import ./chain { Fit }
 import ./fourier
 import ./geometry { Stroke }
+import ./hold { Hold }
 import ./painting { Painting }
 import ./palette
 import ./picture { Notice, Picture }
@@ -22,9 +23,12 @@ data Options {
   max_circles: Size?,  // use no more than this many, even if that falls short
   zoom: Zoom?,  // add a view that follows the pen, magnified this many times
   loop_time: LoopTime = 20s,  // how long one loop takes
+  hold: HoldTime = 0s,  // keep the finished drawing on show for this much of each loop
   paint: Bool,  // paint each shape in its own colors once the pen has drawn it
   paper: Paper?,  // paint on this color, in place of white and the picture's background
-} where paint or paper is none, "--paper needs --paint"
+}
+  where paint or paper is none, "--paper needs --paint",
+    hold <= loop_time / 2, "--hold can't be more than half the loop"
 
 Options is cli.Cli {
   file as "FILE",
@@ -38,6 +42,7 @@ Options is cli.Cli {
 type Tolerance = F64 where it >= 0.0, "can't be negative"
 type Zoom = F64 where it >= 1.0, "has to be at least 1"
 type LoopTime = Duration where it >= 1ms, "has to be at least 1ms"
+type HoldTime = Duration where it >= 0s, "can't be negative"
 type Paper = Color where it.alpha() == 255, "has to be opaque"
 
 const fell_short: u8 = 1
@@ -112,7 +117,11 @@ fn draw(found: Picture, options: Options) -> Drawing {
   // Each step works on what the one before it made, so the claims of each are about this picture.
   // None of them depends on the paint.
   claim identical(result.route, tour.join(found.strokes).route)
-  claim identical(result.sampled, samples.sample(result.route, options.tolerance))
+  claim identical(result.sampled, samples.sample(result.route, options.tolerance, Hold {
+    time: options.hold,
+    loop_time: options.loop_time,
+  }))
+
   claim identical(result.fit, every_circle.fit(targets, options.tolerance, allowed))
   claim result.svg == animation.render(result.fit, result.sampled.runs, Style {
     loop_time: options.loop_time,
@@ -128,7 +137,8 @@ fn draw(found: Picture, options: Options) -> Drawing {
   claim if options.max_circles is some(most) { kept.circles.size <= most }
 
   Tour { visits, route } = tour.join(found.strokes)
-  sampled = samples.sample(route, options.tolerance)
+  hold = Hold { time: options.hold, loop_time: options.loop_time }
+  sampled = samples.sample(route, options.tolerance, hold)
   whole = chain.through(sampled.points)
   fit = whole.fit(sampled.points, options.tolerance, options.max_circles else whole.circles.size)
   style = Style {

@@ -244,12 +244,22 @@ pub fn Shape.shown_at(self, time: F64?) -> F64? {
   dash - offset
 }
 
+// Returns which of the shape's own points is at this point of the screen. Only the wheels turn, and
+// they aren't filled.
+fn Shape.own_point(self, p: Point, time: F64?) -> Point {
+  (p - @place(point(0.0, 0.0), time)) / @scale()
+}
+
 fn Shape.encloses(self, p: Point, time: F64?) -> Bool {
   match @name() {
     "circle" => distance(@start_at(time), p) <= @radius * @scale()
     "rect" => p == p.max(@start_at(time)).min(@end_at(time))
-    else => panic("a path is filled")
+    else => @is_filled_at(@own_point(p, time))
   }
+}
+
+fn Shape.is_unclipped(self, p: Point, time: F64?) -> Bool {
+  @clips.all(clip => clip.encloses(p, time))
 }
 
 // Returns the width of the shape's line on the screen.
@@ -267,13 +277,14 @@ fn Shape.can_show_dot(self) -> Bool {
 // it can't be seen there, for any reason but how far its dash has slid.
 pub fn Film.strength(self, shape: Shape, p: Point, time: F64?) -> F64 {
   [left, top, width, height] = @view_box else panic("a viewBox has four numbers")
-  background = @fills.last_where(fill => fill.encloses(p, time)) else return 0.0
+  background =
+    @fills.last_where(fill => fill.is_unclipped(p, time) and fill.encloses(p, time)) else return 0.0
   color = shape.inherited("stroke") else "none"
   is_dot = shape.name() == "path" and shape.length == 0.0
   is_seen = shape.shown_at(time) is not none
     and left <= p.x <= left + width
     and top <= p.y <= top + height
-    and shape.clips.all(clip => clip.encloses(p, time))
+    and shape.is_unclipped(p, time)
     and background.order < shape.order
     and color != "none"
     and color != background.fill()
@@ -326,13 +337,10 @@ pub fn Film.color_at(self, p: Point, time: F64?) -> Rgb? {
 
 fn Shape.painted_over(self, under: Rgb, p: Point, time: F64?) -> Rgb {
   shown = @shown_at(time) else return under
-  if not @clips.all(clip => clip.encloses(p, time)) { return under }
+  if not @is_unclipped(p, time) { return under }
 
-  // Nothing turns but the wheels.
-  own = (p - @place(point(0.0, 0.0), time)) / @scale()
-  is_path = @name() == "path"
   var color = under
-  if @fill() != "none" and if is_path { @is_filled_at(own) } else { @encloses(p, time) } {
+  if @fill() != "none" and @encloses(p, time) {
     color = color.mix(rgb(@fill()), number(@inherited("fill-opacity") else "1"))
   }
 
@@ -341,7 +349,8 @@ fn Shape.painted_over(self, under: Rgb, p: Point, time: F64?) -> Rgb {
     panic("a line's ends or corners aren't round")
   }
 
-  away = if is_path {
+  own = @own_point(p, time)
+  away = if @name() == "path" {
     @distance_to_line(own, shown)
   } else {
     (distance(@outline.start(), own) - @radius).abs()
