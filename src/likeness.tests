@@ -88,11 +88,17 @@ fn Redrawn.expect_pen_at_ink(self, limit: F64) {
   }
 }
 
-fn expect_likeness(input: Str, strokes: [Stroke], tolerance: F64) {
-  redrawn = redraw(input, "-t {tolerance}")
+fn expect_likeness(input: Str, strokes: [Stroke], tolerance: F64, hold: Duration = 0s) {
+  redrawn = redraw(input, "-t {tolerance} --hold {hold}")
   expect redrawn.exit_code == 0 and redrawn.miss <= tolerance
   expect redrawn.is_like(strokes, tolerance)
   redrawn.expect_pen_at_ink(0.1)
+
+  // Ink only grows, so a line that's whole as the hold begins stays whole.
+  begins = 1.0 - hold.float_seconds() / 20.0
+  for line in redrawn.film.stage.lines {
+    expect line.shown_at(begins) is some(shown) and shown.is_near(line.length, rounding)
+  }
 }
 
 fn with_tool(scene: fn()) { scenarios.run(main.main, autostart: false, scene) }
@@ -102,10 +108,23 @@ test "each stroke of a sketch gets one line of ink, and nothing else gets any" (
   with_tool(() => expect_likeness(path_data(sketch.strokes()), sketch.strokes(), 2.0))
 }
 
+type Milliseconds = Int where 1 <= it <= 10_000
+
+test "with a hold, a sketch gets the same lines of ink before it begins" (
+  sketch: Sketch,
+  hold: Milliseconds,
+) with scenarios {
+  with_tool(() => expect_likeness(path_data(sketch.strokes()), sketch.strokes(), 2.0, 1ms * hold))
+}
+
 const emblem: Str = embed "../examples/emblem.svg"
 
 test "the emblem's ink follows its strokes" with scenarios {
   with_tool(() => expect_likeness(emblem, picture.parse(emblem).strokes, each(5.0, 1.0, 0.25)))
+}
+
+test "the emblem's ink follows its strokes in half the loop" with scenarios {
+  with_tool(() => expect_likeness(emblem, picture.parse(emblem).strokes, 1.0, hold: 10s))
 }
 
 test "the ink reaches every corner of a fine zigzag" with scenarios {

@@ -2,6 +2,7 @@
 import math { tau }
 import server/scenarios { run_command }
 import ./geometry { Point, Stroke, point }
+import ./hold { Hold }
 import ./main
 import ./player { Rgb, rgb }
 import ./samples
@@ -107,9 +108,9 @@ fn Figure.has_edge_near(self, p: Point) -> Bool {
 }
 
 // Returns how much of the loop has passed when the pen ends each figure's last stroke.
-fn finishing_times(figures: [Figure]) -> List<F64> {
+fn finishing_times(figures: [Figure], hold: Duration) -> List<F64> {
   toured = tour.join(geometry.scale_to_picture(figures.flat_map(figure => figure.strokes())))
-  sampled = samples.sample(toured.route, tolerance)
+  sampled = samples.sample(toured.route, tolerance, Hold { time: hold, loop_time: 20s })
   var ends = List.filled(toured.visits.size, 0.0), times = List<F64>()
   for i, visit in toured.visits {
     ends[visit.stroke] = F64(sampled.runs[i].last) / F64(sampled.points.size)
@@ -138,24 +139,37 @@ fn modeled(figures: [Figure], is_finished: [Bool], paper: Rgb, p: Point) -> Rgb 
   color
 }
 
+table Holding | time: Duration {
+  not_at_all  | 0s
+  briefly     | 1ms
+  for_a_while | 3.7s
+  for_half    | 10s
+}
+
 test "away from edges, a shape has its colors once its last stroke ends, and not before" (
   generated: Figures,
   paper: Hue,
+  hold: Holding,
 ) with scenarios {
   set_time_limit(120s)
   figures = generated + [frame]
-  ends = finishing_times(figures)
+  ends = finishing_times(figures, hold.time)
 
   // The last loop's painting has faded by 0.15.
   var moments: List<(F64?, List<Bool>)> = []
-  for time in [none, some(0.03), some(1.0)] { moments.push((time, ends.map(_ => true))) }
+  held = hold.time.float_seconds() / 20.0
+  for time in [none, some(0.03), some(1.0 - held), some(1.0 - held / 2.0), some(1.0)] {
+    moments.push((time, ends.map(_ => true)))
+  }
+
   for time in ends.flat_map(end => [end - 1e-7, end + 1e-7]).filter(time => time > 0.15) {
     moments.push((time, ends.map(end => end <= time)))
   }
 
   scenarios.run(main.main, autostart: false, () => {
     input = "<svg>{figures.map(figure => figure.written()).join("")}</svg>"
-    run = run_command("--paint --paper {paper.name} -t {tolerance}", input: input)
+    options = "--paint --paper {paper.name} -t {tolerance} --hold {hold.time}"
+    run = run_command(options, input: input)
     expect run.exit_code == 0
 
     film = player.load(run.stdout)

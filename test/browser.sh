@@ -83,6 +83,14 @@ for spot in '-200 -200' '-75 -75' '120 120' '310 200'; do
   done
 done
 
+# With a hold, that painting is already whole as the hold begins.
+"$PROGRAM" picture.svg --paint --zoom 4 --hold 10s -o held.svg 2> report
+for spot in '-200 -200' '120 120'; do
+  look picture.svg "$spot" 0 expected
+  look held.svg "$spot" 10 found
+  cmp -s found.png expected.png || { echo "the paint is wrong at $spot in the hold"; exit 1; }
+done
+
 # A half-transparent line has opaque ink until its shape's second stroke ends, and then its paint.
 echo "<svg><path d='M-300-9H300M300 9H-300' fill='none' stroke='#ffc857' stroke-opacity='0.5'/></svg>" \
   | "$PROGRAM" --paint -t 0.1 > lines.svg 2> report

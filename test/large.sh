@@ -9,3 +9,8 @@ awk 'BEGIN {
 "$PROGRAM" scattered.path --zoom 8 -o scattered.svg 2> report
 grep -q '2,000 strokes' report
 test "$(grep -c "<path id='stroke" scattered.svg)" = 2000
+
+# With the longest hold, the tour is the same, and is painted just before half of the loop is over.
+"$PROGRAM" scattered.path --zoom 8 --paint --hold 10s -o held.svg 2> held_report
+test "$(sed 's/ of hops.*//' held_report)" = "$(sed 's/ of hops.*//' report)"
+grep -q "values='hidden;visible' keyTimes='0;0\.49" held.svg
