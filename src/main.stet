@@ -117,11 +117,7 @@ fn draw(found: Picture, options: Options) -> Drawing {
   // Each step works on what the one before it made, so the claims of each are about this picture.
   // None of them depends on the paint.
   claim identical(result.route, tour.join(found.strokes).route)
-  claim identical(result.sampled, samples.sample(result.route, options.tolerance, Hold {
-    time: options.hold,
-    loop_time: options.loop_time,
-  }))
-
+  claim identical(result.sampled, samples.sample(result.route, options.tolerance, hold_of(options)))
   claim identical(result.fit, every_circle.fit(targets, options.tolerance, allowed))
   claim result.svg == animation.render(result.fit, result.sampled.runs, Style {
     loop_time: options.loop_time,
@@ -136,9 +132,13 @@ fn draw(found: Picture, options: Options) -> Drawing {
 
   claim if options.max_circles is some(most) { kept.circles.size <= most }
 
+  // From each stroke's end to the loop's end is at least the user's hold.
+  claim every run in result.sampled.runs {
+    (targets.size - run.last) * options.loop_time.micros() >= targets.size * options.hold.micros()
+  }
+
   Tour { visits, route } = tour.join(found.strokes)
-  hold = Hold { time: options.hold, loop_time: options.loop_time }
-  sampled = samples.sample(route, options.tolerance, hold)
+  sampled = samples.sample(route, options.tolerance, hold_of(options))
   whole = chain.through(sampled.points)
   fit = whole.fit(sampled.points, options.tolerance, options.max_circles else whole.circles.size)
   style = Style {
@@ -149,6 +149,8 @@ fn draw(found: Picture, options: Options) -> Drawing {
 
   Drawing { svg: animation.render(fit, sampled.runs, style), route, sampled, fit }
 }
+
+fn hold_of(options: Options) -> Hold { Hold { time: options.hold, loop_time: options.loop_time } }
 
 fn plan_painting(found: Picture, visits: [Visit], options: Options) -> Painting? {
   claim (result is not none) == options.paint

@@ -26,6 +26,9 @@ pub fn sample(tour: [Stroke], tolerance: F64, hold: Hold = no_hold) -> Samples {
   // The pen is lifted for every hop, and only a lone loop has none.
   claim lifts_for_hops(result, tour) or (tour is [only] and only.is_loop() and is_one_lap(result))
 
+  // Nothing is left to draw when the hold begins.
+  claim ends_before(result, hold)
+
   // No detail that the tolerance calls for is lost between two samples.
   claim result.stray <= tolerance or result.stray <= finest_detail
 
@@ -74,9 +77,10 @@ fn is_smooth(line: Stroke) -> Bool {
 }
 
 fn sample_with_hops(tour: [Stroke], hold: Hold, fineness: Int) -> Samples {
-  require tour.size > 0
+  require tour.size > 0, fineness >= 1
 
   claim lifts_for_hops(result, tour)
+  claim ends_before(result, hold)
 
   var needs = List<Int>()
   for i, stroke in tour {
@@ -84,15 +88,24 @@ fn sample_with_hops(tour: [Stroke], hold: Hold, fineness: Int) -> Samples {
     needs.push(steps_needed(hop_after(tour, i)))
   }
 
-  steps = share_steps(needs, hold).map(count => count * fineness)
+  steps = share_steps(needs, hold)
   var points = List<Point>(), runs = List<Run>(), stray = 0.0
   for i, stroke in tour {
+    invariant points.size == steps[..2 * i].sum() * fineness
+    invariant every run in runs { run.last + steps[2 * i - 1] * fineness <= points.size }
+
     first = points.size
-    (drawn, stroke_stray) = spread(stroke, steps[2 * i])
+    (drawn, stroke_stray) = spread(stroke, steps[2 * i] * fineness)
     points.append(drawn)
     stray = max(stray, stroke_stray)
     runs.push(Run { first, last: points.size })
-    points.append(spread(hop_after(tour, i), steps[2 * i + 1]).0)
+    points.append(spread(hop_after(tour, i), steps[2 * i + 1] * fineness).0)
+  }
+
+  spec (pen_up, total) = (steps[steps.size - 1], steps.sum())
+  prove points.size == total * fineness
+  prove every run in runs { hold.fits_in(points.size - run.last, points.size) } by {
+    finer_steps_fit(hold, pen_up, total, fineness, points.size - run.last)
   }
 
   Samples { points, runs, stray }
@@ -104,6 +117,18 @@ spec fn lifts_for_hops(samples: Samples, tour: [Stroke]) -> Bool {
   samples.runs.size == tour.size
     and every i in 0..tour.size { is_run_of(samples.points, samples.runs[i], tour[i]) }
     and every i in 1..tour.size { samples.runs[i - 1].last < samples.runs[i].first }
+}
+
+pub spec fn ends_before(samples: Samples, hold: Hold) -> Bool {
+  every run in samples.runs {
+    hold.fits_in(samples.points.size - run.last, samples.points.size)
+  }
+}
+
+proof fn finer_steps_fit(hold: Hold, steps: Int, total: Int, fineness: Int, left: Int) {
+  require hold.fits_in(steps, total), fineness >= 1, left >= steps * fineness
+
+  claim hold.fits_in(left, total * fineness)
 }
 
 spec fn is_one_lap(samples: Samples) -> Bool {
@@ -128,6 +153,17 @@ fn steps_needed(line: Stroke) -> Int {
 // Gives each stroke and hop at least the steps that it needs, with a total that suits the fast
 // Fourier transform. The last hop is slowed to fill the hold, so the wheels never have to pause.
 fn share_steps(needs: [Int], hold: Hold) -> List<Int> {
+  require needs.size > 0
+
+  spec last = needs.size - 1
+  claim result.size == needs.size
+  claim hold.fits_in(result[last], result.sum())
+
+  // The pen is early only by its last hop, or by a fiftieth of the loop.
+  claim if hold.time > 0s {
+    result[last] == needs[last] or hold.nearly_fills(result[last], result.sum())
+  }
+
   if hold.time == 0s { return stretch(needs, power_of_two_from(needs.sum())) }
 
   (drawing, last_hop) = (needs[..needs.size - 1], needs[needs.size - 1])
@@ -141,9 +177,16 @@ fn share_steps(needs: [Int], hold: Hold) -> List<Int> {
 
 // Scales the counts up alike, to this total.
 fn stretch(needs: [Int], total: Int) -> List<Int> {
+  require needs.sum() > 0, total >= 0, every need in needs { need >= 0 }
+
+  claim result.size == needs.size and result.sum() == total
+  claim every count in result { count >= 0 }
+
   needed = needs.sum()
   var steps = List<Int>(), carry = 0
-  for need in needs {
+  for i, need in needs {
+    invariant 0 <= carry < needed and steps.sum() * needed + carry == total * needs[..i].sum()
+
     due = need * total + carry
     steps.push(due / needed)
     carry = due % needed
