@@ -41,7 +41,8 @@
 - A picture is refused, rather than partly drawn, if it shows `<text>`, `<use>`, `<image>`, `<switch>`, `<foreignObject>` or a nested `<svg>`, or has a shape measured in a unit other than px, apart from those percentages. So is one with a `transform-origin` or `transform-box`, with `d`, `rotate`, `scale`, `translate` or `offset-path` in a `style` or a sheet, or with an XML entity of its own in a shape, a group or a sheet that's applied. A part that's hidden only by its `visibility` or its paint still counts for this.
 - A line may be drawn from either end, and a loop from any of its points.
 - The pen slows for bends and stops at each stroke's ends, which takes far fewer circles. It keeps one speed only if the picture is a single smooth loop and there's no hold.
-- The pen ends its last stroke before the hold, and is early by no more than its last hop and a fiftieth of the loop. It spends the hold on that hop, slowed to fill it, or rests if the hop has no length. A hop that already outlasts the hold isn't hurried.
+- The pen ends its last stroke before the hold, and is early by no more than its last hop and a fiftieth of the loop. It spends the hold on that hop, slowed to fill it, or rests if the hop has no length. A hop that needs longer than the hold gets that time, and no more.
+- A lone dot, or `-n 0`, has no wheels to turn in the hold.
 - A sample's miss is measured to where the pen should be at that moment, and samples on hops and in the hold count too.
 - Circles are written to 5 decimal places and measured as written, so a tolerance under about 0.005 px may fall short. Ink is written to 3.
 - Only the 200 largest circles show a rim and an arm. The rest still turn and carry the pen.
