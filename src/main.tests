@@ -111,6 +111,12 @@ test "a sheet's rules have CSS's priority" with scenarios {
   expect_report(body, "epicycles: 2 strokes, 120 px of hops")
 }
 
+test "a rule still applies after a url() that has a /* in it" with scenarios {
+  body = `<style>.b{background:url(img/*.png)} .a{display:none}</style>`
+    + `<circle cx="50" cy="50" r="9"/><circle class="a" cx="50" cy="50" r="40"/>`
+  expect_report(body, "epicycles: 1 stroke, 0 px of hops, 1 circle,")
+}
+
 const two_lines = `<path d="M10 10H20M10 15H20" fill="none" stroke="black"/>`
 const rule_notice = "epicycles: some style rules are ignored, so check the drawing\n"
 
