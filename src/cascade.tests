@@ -302,3 +302,45 @@ test "a jumbled sheet that hides nothing leaves the picture as it is" (picks: Li
   css = picks.map(pick => scraps[Int(pick) % scraps.size]).join("")
   expect outcome("<style>{css}</style>{marked}").replace(mention, "[]") == outcome(marked)
 }
+
+// Only a ")" that isn't escaped ends an address with no quotes.
+fn expect_address_to_hide_nothing(address: Str) {
+  for url in ["url(a{address} )", "URL( /{address} )"] {
+    written = url.replace("'", "&apos;")
+    hiding = "background: {written}; display: /* ; */ none"
+    for body in [
+      "<style>.no \{ background:{written} } /* } */ .k \{ display: none }</style>{marked}",
+      "<style>.k \{ {hiding} }</style>{marked}",
+      "<g style='{hiding}'>{marked}</g>",
+    ] {
+      expect outcome(body + kept) == outcome(kept)
+    }
+
+    expect outcome("<style>@import {written}; .k \{ display: none }</style>{marked}{kept}")
+      == outcome(kept).replace("[]", mention)
+  }
+}
+
+test "nothing in an unquoted url() changes how the CSS after it is read" (picks: List<u8>) {
+  pieces = scraps + ["[", "]", "\"", "url(", "\\a\\)"]
+  expect_address_to_hide_nothing(picks.map(pick => pieces[Int(pick) % pieces.size]).join(""))
+}
+
+test "a bracket or a quote in an unquoted url() opens nothing" {
+  expect_address_to_hide_nothing(each("[", "\{", "(", "'", "\"", "];}", "\\);display:block!"))
+}
+
+test "a comment or a string is still one beside a url(), or in what only looks like one" {
+  value = each(
+    `url(a)/* ; display: none; */`,
+    `url("a);display:none;/*")`,
+    `url( 'a' /* ); display: none; */ )`,
+    `curl(/* ); display: none; */)`,
+    `#url(/* ); display: none; */)`,
+    `url (/* ); display: none; */)`,
+    `"url(" /* ); display: none; */`,
+    `/* url( */ a`,
+  )
+  expect outcome("<style>.k \{ background: {value}; transform: scale(2) }</style>{marked}")
+    == outcome("<g transform='scale(2)'>{marked}</g>")
+}
