@@ -30,6 +30,7 @@
 - Shapes that are hidden, squashed flat by a transform or inside `<defs>`, or paint nothing, are left out, with or without `--paint`. A stroke of width 0 paints nothing, and nor does a wholly transparent paint, even through `currentColor`.
 - Dashes, markers, clips, masks, `paint-order`, `vector-effect`, animations and namespaces are ignored, as are colors and line widths without `--paint`. So is an element that browsers don't know, such as Inkscape's `<flowRoot>`.
 - A `<style>` is applied wherever it stands, with CSS's priority. A property does the same there as in `style`.
+- In a sheet or a `style`, a `url()` with no quotes runs to its first `)` that isn't escaped. Nothing in it begins a comment, a string or a block.
 - A `<style>` whose `media` is anything but empty, `all` or `screen` is skipped with a warning, even if it has no rules. Case and spaces around the word don't matter.
 - Selectors are names, `*`, classes and ids, which may be joined, nested as descendants or children, and listed. Case matters in them, and an element's prefix doesn't.
 - A rule with any other selector, with an escape in its selector or with a rule nested in it is skipped whole, with a warning. So is an `@` rule, and a sheet that's linked or is inside an XML entity.

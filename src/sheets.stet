@@ -1,6 +1,7 @@
 // Gathers a document's style sheets, and finds the declarations that they give an element.
 import html { Tag }
 import html/css_syntax
+import ./css_text
 import ./selectors { Mark, Selector }
 import ./styles { Declaration }
 import ./xml_tokens { Span, local_name }
@@ -65,7 +66,7 @@ fn style_texts(spans: [Span]) -> List<Text> {
 const statement_ends = ascii_set("\{;")
 
 fn Sheet.add(edit self, text: Str) {
-  css = css_syntax.strip_comments(text)
+  css = css_text.simplify(text)
   var rest = css.trim()
   while not rest.is_empty() {
     // A rule such as @import has no block. A block that's left open ends with the sheet.

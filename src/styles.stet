@@ -3,6 +3,7 @@ import colors { Color }
 import html { Tag }
 import html/css_syntax
 import ./coloring { Coat, Coloring, Line }
+import ./css_text
 
 // An element, with the CSS declarations that apply to it. Of two that are equally important, the
 // later one wins.
@@ -16,7 +17,7 @@ pub fn Element.new(tag: Tag, from_sheets: [Declaration] = []) -> Element {
 }
 
 pub fn parse_declarations(style: Str) -> List<Declaration> {
-  css = css_syntax.strip_comments(style)
+  css = css_text.simplify(style)
   css_syntax.split_outside(css, ";").filter_map(declaration => {
     (name, rest) = declaration.cut(':')
     if (try rest).is_blank() { return none }
