@@ -91,6 +91,21 @@ for spot in '-200 -200' '120 120'; do
   cmp -s found.png expected.png || { echo "the paint is wrong at $spot in the hold"; exit 1; }
 done
 
+# A shape with a CSS transform is painted where Chromium shows it, and not where its attribute says.
+cat > moved.svg <<'END'
+<svg xmlns='http://www.w3.org/2000/svg'>
+<path fill='navy' d='M-300-300H300V300H-300Z'/>
+<rect width='20' height='20' fill='gold' transform='scale(2)'
+  style='transform: translateY(-50px) ROTATE(100grad) skew(.1turn, .2rad) translate(90px, 120px)'/>
+</svg>
+END
+"$PROGRAM" moved.svg --paint -o painted.svg 2> report
+for spot in '-150 144' '30 30'; do
+  look moved.svg "$spot" 0 expected
+  look painted.svg "$spot" 19.99 found
+  cmp -s found.png expected.png || { echo "the moved shape is wrong at $spot"; exit 1; }
+done
+
 # A half-transparent line has opaque ink until its shape's second stroke ends, and then its paint.
 echo "<svg><path d='M-300-9H300M300 9H-300' fill='none' stroke='#ffc857' stroke-opacity='0.5'/></svg>" \
   | "$PROGRAM" --paint -t 0.1 > lines.svg 2> report
