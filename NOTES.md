@@ -11,7 +11,7 @@
 5. Circles are added from largest to smallest, and none is added once the trace is close enough.
 6. What I see is what was measured: the ink is where the circles put the pen, and the magnified view stays on the pen.
 7. No detail that's larger than both the tolerance and 0.05 px is lost between two samples.
-8. A picture gives the same animation whether its styles are in attributes, in `style` or in a sheet.
+8. A picture gives the same animation whether its styles are in attributes, in `style` or in a sheet. A transform has SVG's syntax in its attribute, and CSS's in the other two.
 9. Giving a picture a background where it had none, or a hidden layer, doesn't change the animation. With `--paint`, a background changes only the paper and what's colored to stand out on it. Text that only `visibility` or its paint hides is still refused.
 10. A skipped style rule, a background that's left out, or an ignored clip or mask is always mentioned. So is paint that can't be read, if it gets painted.
 11. Paint comes only from the pen's trace, and no shape is painted in a loop before its last stroke is finished.
@@ -20,6 +20,7 @@
 14. In every loop, the finished drawing stays whole for at least the hold.
 15. No wheel ever stops or changes speed.
 16. A hold of `0s` changes nothing.
+17. A transform that's accepted puts a shape where a browser puts it.
 
 ## Other rules that a user would notice
 - The picture is an SVG file, or bare SVG path data. A file that starts with UTF-16's byte order mark is refused, with advice to save it as UTF-8.
@@ -34,6 +35,7 @@
 - A `<style>` whose `media` is anything but empty, `all` or `screen` is skipped with a warning, even if it has no rules. Case and spaces around the word don't matter.
 - Selectors are names, `*`, classes and ids, which may be joined, nested as descendants or children, and listed. Case matters in them, and an element's prefix doesn't.
 - A rule with any other selector, with an escape in its selector or with a rule nested in it is skipped whole, with a warning. So is an `@` rule, and a sheet that's linked or is inside an XML entity.
+- A CSS transform that can't be read is refused even where a browser would fall back on a weaker rule or the attribute. So are `inherit`, `initial`, `unset` and `revert`. The message gives the value, and the place of the element that it applies to. One that's overridden or has no value is ignored, and so is `-webkit-transform`.
 - The `viewBox` only gives the page, and cuts nothing off. One that isn't four numbers with a positive size counts as missing. A transform on the root moves the page too.
 - A background may miss the page's edge by a millionth of the page. A stroke that's transparent or has a width of 0 doesn't keep it as a frame.
 - A rectangle's `x`, `y`, `width` and `height` may be percentages of the page's width or height. As in a browser, `x` and `y` count from 0, wherever the `viewBox` begins.

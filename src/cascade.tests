@@ -46,7 +46,7 @@ fn selects(selector: [Compound], path: [Node]) -> Bool {
 }
 
 // Each declaration is a shift of its own size, so a stroke's place shows which ones won.
-fn shift(size: Int) -> Text { "translate({size})" }
+fn shift(size: Int) -> Text { "matrix(1, 0, 0, 1, {size}, 0)" }
 
 const by_attribute = 1
 const by_style = 10
@@ -143,7 +143,7 @@ test "a property does the same in an attribute, a style and a sheet" {
     ("stroke", "red", true),
     ("stroke", "inherit", true),
     ("transform", "scale(2)", true),
-    ("transform", "spin()", true),
+    ("transform", "spin()", false),  // The attribute is refused too, in other words.
     ("transform-origin", "center", true),
     ("width", "9px", true),
     ("x", "2em", true),

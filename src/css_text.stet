@@ -1,12 +1,16 @@
 // Takes out the parts of CSS that may look like punctuation and aren't, before it's split up.
 import html/css_syntax
 
-// Removes the comments, and empties each url() that has no quotes. No address is ever read, and one
-// may hold a "/*", a bracket or a quote, which opens nothing there.
+// This is left in each comment's place, since a comment parts what's around it.
+pub const empty_comment = "/**/"
+
+// Empties each comment, and each url() that has no quotes. No address is ever read, and one may
+// hold a "/*", a bracket or a quote, which opens nothing there.
 pub fn simplify(css: Str) -> Text {
   var kept = "", rest = css
   while not rest.is_empty() {
     if rest.strip_prefix("/*") is some(comment) {
+      kept.add(empty_comment)
       rest = comment.cut_text("*/").1 else ""
     } else if is_unquoted_url(rest) {
       kept.add("url()")
@@ -19,6 +23,13 @@ pub fn simplify(css: Str) -> Text {
   }
 
   kept
+}
+
+// Skips the spaces and comments at the start of CSS that's been simplified.
+pub fn skip_blank(css: Str) -> Str {
+  var rest = css.trim_start()
+  while rest.starts_with(empty_comment) { rest = rest[empty_comment.size..].trim_start() }
+  rest
 }
 
 fn is_unquoted_url(css: Str) -> Bool {

@@ -229,11 +229,17 @@ fn enter(parent: Scope, element: Element, edit shown: List<Shape>) -> Scope {
 }
 
 fn own_transform(element: Element) -> Transform {
-  text = property(element, "transform") else return Transform {}
+  in_css = styles.declared(element, "transform")
+  text = in_css else property(element, "transform") else return Transform {}
   for name in ["transform-origin", "transform-box"] {
     if property(element, name) is not none {
       fail Unreadable { message: "has a {name}, which isn't supported" }
     }
+  }
+
+  if in_css is not none {
+    return transforms.parse_css(text)
+      else fail Unreadable { message: "has a CSS transform that can't be read: `{text}`" }
   }
 
   transforms.parse(text) catch e {

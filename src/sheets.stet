@@ -67,17 +67,17 @@ const statement_ends = ascii_set("\{;")
 
 fn Sheet.add(edit self, text: Str) {
   css = css_text.simplify(text)
-  var rest = css.trim()
+  var rest = css_text.skip_blank(css)
   while not rest.is_empty() {
     // A rule such as @import has no block. A block that's left open ends with the sheet.
     end = css_syntax.find_outside(rest, if rest.starts_with("@") { statement_ends } else { "\{" })
     if rest.get(end) is some('{') {
       (block, after) = css_syntax.cut_outside(rest[end + 1..], "}")
       if not @add_rule(rest[..end], block) { @has_skipped_rules = true }
-      rest = (after else "").trim_start()
+      rest = css_text.skip_blank(after else "")
     } else {
       @has_skipped_rules = true
-      rest = rest[end..].trim_prefix(";").trim_start()
+      rest = css_text.skip_blank(rest[end..].trim_prefix(";"))
     }
   }
 }
@@ -85,7 +85,8 @@ fn Sheet.add(edit self, text: Str) {
 // Returns false, and adds none of it, if the rule has a selector that isn't read or a rule inside
 // it.
 fn Sheet.add_rule(edit self, heading: Str, block: Str) -> Bool {
-  written = heading.split(',').list()
+  bare = css_syntax.strip_comments(heading)
+  written = bare.split(',').list()
   parsed = written.filter_map(selectors.parse)
   if parsed.size < written.size or css_syntax.find_outside(block, "\{") < block.size {
     return false

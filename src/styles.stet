@@ -18,17 +18,27 @@ pub fn Element.new(tag: Tag, from_sheets: [Declaration] = []) -> Element {
 
 pub fn parse_declarations(style: Str) -> List<Declaration> {
   css = css_text.simplify(style)
-  css_syntax.split_outside(css, ";").filter_map(declaration => {
-    (name, rest) = declaration.cut(':')
-    if (try rest).is_blank() { return none }
+  css_syntax.split_outside(css, ";").filter_map(parse_declaration)
+}
 
-    (value, priority) = css_syntax.cut_outside(try rest, "!")
-    Declaration {
-      name: name.trim().lower_ascii(),
-      value: value.trim(),
-      is_important: priority is not none,
-    }
-  })
+fn parse_declaration(text: Str) -> Declaration? {
+  (label, some(rest)) = text.cut(':') else return none
+  name: Text = css_syntax.strip_comments(label).trim().lower_ascii()
+
+  // A transform keeps its mistakes, such as "5/**/px" or "!ie", so that it's refused for them.
+  is_strict = name == "transform"
+  body = if is_strict {
+    rest.replace(css_text.empty_comment, " ")
+  } else {
+    css_syntax.strip_comments(rest)
+  }
+
+  if body.is_blank() { return none }
+
+  (value, priority) = css_syntax.cut_outside(body, "!")
+  is_important =
+    priority is some(word) and (not is_strict or word.trim().equals_no_case_ascii("important"))
+  Declaration { name, value: if is_important { value.trim() } else { body.trim() }, is_important }
 }
 
 // Returns whether an element hides itself and all that's in it, whatever its children say.
@@ -178,7 +188,7 @@ fn written(element: Element, name: Str) -> Text? {
 fn keyword(element: Element, name: Str) -> Text? { (try property(element, name)).lower_ascii() }
 
 // Returns the last value that's important, or else the last of all.
-fn declared(element: Element, name: Str) -> Text? {
+pub fn declared(element: Element, name: Str) -> Text? {
   important = element.declarations.last_where(each => each.name == name and each.is_important)
   (important else element.declarations.last_where(each => each.name == name))?.value
 }

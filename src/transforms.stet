@@ -1,4 +1,6 @@
-// Reads and applies SVG's `transform` attribute, such as "translate(5 0) rotate(30)".
+// Reads and applies SVG's `transform` attribute, such as "translate(5 0) rotate(30)", and CSS's
+// property of that name, such as "translate(5px, 0) rotate(30deg)".
+import math { tau }
 import scan
 import ./geometry { Point, direction, point }
 import ./numbers
@@ -71,16 +73,85 @@ fn named(name: Str, values: [F64]) -> Transform? {
     ("rotate", [degrees]) => rotation(degrees)
     ("rotate", [degrees, x, y]) =>
       translation(x, y).after(rotation(degrees)).after(translation(-x, -y))
-    ("skewX", [degrees]) => Transform { y_axis: point(degrees.to_radians().tan(), 1.0) }
-    ("skewY", [degrees]) => Transform { x_axis: point(1.0, degrees.to_radians().tan()) }
+    ("skewX", [degrees]) => skewing(degrees, 0.0)
+    ("skewY", [degrees]) => skewing(0.0, degrees)
     else => none
   }
+}
+
+// This is none for a value that has a mistake, or is of a kind that isn't read.
+pub fn parse_css(value: Str) -> Transform? {
+  text = value.lower_ascii()
+  if text == "none" { return Transform {} }
+
+  var whole = Transform {}
+  for call in (try text.strip_suffix(")")).split(')') {
+    (name, some(values)) = call.trim_start().cut('(') else return none
+    whole = whole.after(try css_named(name, values.split(',').map(each => each.trim())))
+  }
+
+  whole
+}
+
+fn css_named(name: Str, values: [Str]) -> Transform? {
+  match (name, values) {
+    ("matrix", _) if values.size == 6 => named("matrix", values.filter_map(css_number))
+    ("translate" | "translatex", [x]) => translation(try css_length(x), 0.0)
+    ("translatey", [y]) => translation(0.0, try css_length(y))
+    ("translate", [x, y]) => translation(try css_length(x), try css_length(y))
+    ("scale", [factor]) => scaling(try css_number(factor), try css_number(factor))
+    ("scalex", [x]) => scaling(try css_number(x), 1.0)
+    ("scaley", [y]) => scaling(1.0, try css_number(y))
+    ("scale", [x, y]) => scaling(try css_number(x), try css_number(y))
+    ("skew" | "skewx", [x]) => skewing(try css_degrees(x), 0.0)
+    ("skewy", [y]) => skewing(0.0, try css_degrees(y))
+    ("skew", [x, y]) => skewing(try css_degrees(x), try css_degrees(y))
+    ("rotate", [angle]) => rotation(try css_degrees(angle))
+    else => none
+  }
+}
+
+// Unlike the attribute, CSS needs a digit after a decimal point.
+fn css_number(text: Str) -> F64? {
+  if text.cut('.').1 is some(fraction) and fraction.get(0) is not some('0'..='9') { return none }
+  text.to_float()
+}
+
+fn css_length(text: Str) -> F64? { in_unit(text, "px") else bare_zero(text) }
+
+table AngleUnit | degrees: F64 {
+  deg           | 1.0
+  rad           | 360.0 / tau
+  grad          | 0.9
+  turn          | 360.0
+}
+
+fn css_degrees(text: Str) -> F64? {
+  for unit in AngleUnit.all {
+    if in_unit(text, unit.name) is some(amount) { return amount * unit.degrees }
+  }
+
+  bare_zero(text)
+}
+
+fn in_unit(text: Str, unit: Str) -> F64? { css_number(try text.strip_suffix(unit)) }
+
+// Only 0 may go without its unit.
+fn bare_zero(text: Str) -> F64? {
+  if css_number(text) == some(0.0) { 0.0 } else { none }
 }
 
 fn translation(x: F64, y: F64) -> Transform { Transform { origin: point(x, y) } }
 
 fn scaling(x: F64, y: F64) -> Transform {
   Transform { x_axis: point(x, 0.0), y_axis: point(0.0, y) }
+}
+
+fn skewing(x_degrees: F64, y_degrees: F64) -> Transform {
+  Transform {
+    x_axis: point(1.0, y_degrees.to_radians().tan()),
+    y_axis: point(x_degrees.to_radians().tan(), 1.0),
+  }
 }
 
 fn rotation(degrees: F64) -> Transform {
