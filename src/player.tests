@@ -244,10 +244,12 @@ pub fn Shape.shown_at(self, time: F64?) -> F64? {
   dash - offset
 }
 
-// Returns which of the shape's own points is at this point of the screen. Only the wheels turn, and
-// they aren't filled.
+// Returns which of the shape's own points is at this point of the screen. Nothing is skewed or
+// mirrored.
 fn Shape.own_point(self, p: Point, time: F64?) -> Point {
-  (p - @place(point(0.0, 0.0), time)) / @scale()
+  origin = @place(point(0.0, 0.0), time)
+  across = @place(point(1.0, 0.0), time) - origin
+  point(across.dot(p - origin), across.cross(p - origin)) / across.length_squared()
 }
 
 fn Shape.encloses(self, p: Point, time: F64?) -> Bool {
@@ -313,8 +315,8 @@ pub fn rgb(name: Str) -> Rgb {
   vectors.vec3(F64(color.red()), F64(color.green()), F64(color.blue()))
 }
 
-// Returns the color at a point of the screen, without the wheels, or none if that's out of view.
-pub fn Film.color_at(self, p: Point, time: F64?) -> Rgb? {
+// Returns the color at a point of the screen, or none if that's out of view.
+pub fn Film.color_at(self, p: Point, time: F64?, with_wheels: Bool = false) -> Rgb? {
   [left, top, width, height] = @view_box else panic("a viewBox has four numbers")
   if not (left <= p.x <= left + width and top <= p.y <= top + height) { return none }
 
@@ -326,7 +328,7 @@ pub fn Film.color_at(self, p: Point, time: F64?) -> Rgb? {
 
     var painted = color
     for shape in group {
-      if not shape.is_inside("wheels") { painted = shape.painted_over(painted, p, time) }
+      if with_wheels or not shape.is_inside("wheels") { painted = shape.painted_over(painted, p, time) }
     }
 
     color = color.mix(painted, opacity)

@@ -1,0 +1,53 @@
+// Runs the real main with --paint, and measures how the wheels stand out from what's under them.
+import server/scenarios { run_command }
+import ./geometry { Point }
+import ./main
+import ./player { Film, Rgb }
+
+fn with_tool(scene: fn()) { scenarios.run(main.main, autostart: false, scene) }
+
+// This is WCAG's formula, with none of the code that chose the colors.
+fn contrast(a: Rgb, b: Rgb) -> F64 {
+  [x, y] = [a, b].map(color => {
+    light = (color / 255.0).map(v => {
+      if v <= 0.04045 { v / 12.92 } else { ((v + 0.055) / 1.055).pow(2.4) }
+    })
+
+    0.2126 * light.x + 0.7152 * light.y + 0.0722 * light.z + 0.05
+  }) else panic("there are two colors")
+
+  max(x / y, y / x)
+}
+
+const step = 0.2
+
+// Returns the wheels' contrast with what's under them, at steps across a line that passes `middle`.
+fn Film.cross_section(self, middle: Point, way: Point, reach: Int, time: F64?) -> List<F64> {
+  List.filled_by(2 * reach, i => {
+    p = middle + way / way.length() * step * (F64(i - reach) + 0.25)
+    under = @color_at(p, time) else panic("expected a point in view")
+    contrast(@color_at(p, time, with_wheels: true) else under, under)
+  })
+}
+
+// Half a pixel of the line, or more, has a contrast of 2.
+fn stands_out(section: [F64]) -> Bool { F64(section.count(ratio => ratio >= 2.0)) * step >= 0.5 }
+
+test "the wheels can be followed across a slate disk, all through the hold" with scenarios {
+  input = `<svg viewBox="0 0 100 100"><circle cx="50" cy="50" r="48" fill="#556677"/>`
+    + `<path d="M30 70L50 25L70 70Z" fill="gold"/></svg>`
+  with_tool(() => {
+    run = run_command("--paint --hold 5s -z 6", input: input)
+    expect run.exit_code == 0 and run.stderr.contains("2 strokes, 246 px of hops")
+
+    film = player.load(run.stdout)
+    for time in [0.75, 0.83, 0.91, 0.99] {
+      for arm in film.stage.arms[..3] {
+        (hub, tip) = (arm.start_at(time), arm.end_at(time))
+        across = (tip - hub).perpendicular()
+        expect stands_out(film.cross_section(hub.mix(tip, 0.5), across, 8, time))
+        expect stands_out(film.cross_section(hub + across, across, 8, time))
+      }
+    }
+  })
+}
