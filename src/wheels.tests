@@ -1,6 +1,7 @@
 // Runs the real main with --paint, and measures how the wheels stand out from what's under them.
+import colors { Color, rgb }
 import server/scenarios { run_command }
-import ./geometry { Point }
+import ./geometry { Point, direction }
 import ./main
 import ./player { Film, Rgb }
 
@@ -50,4 +51,49 @@ test "the wheels can be followed across a slate disk, all through the hold" with
       }
     }
   })
+}
+
+fn width_of(section: [F64]) -> F64 { F64(section.count(ratio => ratio > 1.0)) * step }
+
+// A lone circle has one wheel, whose rim runs along it. So this wide line is under all of it.
+fn expect_wheel_to_stand_out(paper: Color, paint: Color) {
+  input = "<svg><circle r='9' stroke='{paint}' stroke-width='20'/></svg>"
+  with_tool(() => {
+    film = player.load(run_command("--paint --paper {paper} -z 3", input: input).stdout)
+    expect film.lens is not none
+    for view in film.views() {
+      for time in [none, some(0.04)] {
+        [rim] = view.rims else panic("expected one wheel")
+        (hub, pen) = (rim.start_at(time), view.pen_at(time))
+        (arm, ahead) = (pen - hub, (pen - hub).rotate(direction(0.2)))
+        for section in [
+          film.cross_section(hub + ahead, ahead, 12, time),
+          film.cross_section(pen.mix(hub, 0.2), arm.perpendicular(), 12, time),
+        ] {
+          expect stands_out(section) and width_of(section) <= 3.0
+        }
+
+        // This passes between the rim and the arm, and leaves out where they meet.
+        dot = film.cross_section(pen, arm + arm.perpendicular(), 30, time)
+        expect stands_out(dot[45..]) and width_of(dot) < 10.0
+      }
+    }
+  })
+}
+
+data Channels { red: u8, green: u8, blue: u8 }
+
+fn Channels.color(self) -> Color { rgb(@red, @green, @blue) }
+
+test "no paper or paint hides a rim, an arm or the pen, and they stay fine" (
+  paper: Channels,
+  paint: Channels,
+) with scenarios {
+  expect_wheel_to_stand_out(paper.color(), paint.color())
+}
+
+// Contrast is all in the lightness, so the worst paint for any line is as bad as some gray.
+test "they stand out over grays of all shades, on light, middling and dark paper" with scenarios {
+  (paper, paint) = (u8(each(0, 110, 125, 255)), u8(each(0..=17) * 15))
+  expect_wheel_to_stand_out(rgb(paper, paper, paper), rgb(paint, paint, paint))
 }
