@@ -21,6 +21,7 @@
 15. No wheel ever stops or changes speed.
 16. A hold of `0s` changes nothing.
 17. A transform that's accepted puts a shape where a browser puts it.
+18. No color of paint or paper hides the wheels or the pen.
 
 ## Other rules that a user would notice
 - The picture is an SVG file, or bare SVG path data. A file that starts with UTF-16's byte order mark is refused, with advice to save it as UTF-8.

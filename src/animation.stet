@@ -2,6 +2,7 @@
 //
 // It's built as Text, because Html allows no values in an animation's attributes. Only numbers,
 // colors and fixed words go into it, so there's nothing to escape.
+import colors { Color }
 import math { tau }
 import ./chain { Chain, Circle, Fit }
 import ./coloring { Coat }
@@ -18,8 +19,14 @@ const ink_places = 3
 const time_places = 8
 const paint_places = 5
 
-// Ink that's above paint has an edge of this width on each side.
+// Above paint, the ink and the pen have an edge of this width on each side.
 const edge_width = 1.0
+
+const wheel_width = 1.2
+const pen_width = 7.0
+
+// A wheel's edges are finer, so that the emblem is still what one looks at.
+const wheel_edge_width = 0.8
 
 const guide_opacity = 0.16
 const fade_times = "0;0.05;0.15;1"
@@ -46,7 +53,7 @@ pub fn render(fit: Fit, runs: [Run], style: Style) -> Text {
   }
 
   claim before joints(circles) { identical(circles, fit.chain.circles[..]) }
-  claim before wheels(kept, _, _) { identical(kept, fit.chain) }
+  claim before wheels(kept, _, _, _) { identical(kept, fit.chain) }
   claim joints returned _ and (lens returned _) == (style.zoom is not none)
 
   // Paint is made from that same ink, and takes the plain drawing's place just when it's asked for.
@@ -105,10 +112,10 @@ pub fn render(fit: Fit, runs: [Run], style: Style) -> Text {
     <title>A drawing by {fit.chain.circles.size.with_noun("circle", "circles")}</title>
     <defs>
     {artwork}
-    {wheels(fit.chain, scheme, timing)}
+    {wheels(fit.chain, scheme, is_painted, timing)}
     </defs>
     {paper(frame, scheme)}
-    {layers(is_painted, ink_width: 3.5, zoom: 1.0)}
+    {layers(scheme, is_painted, ink_width: 3.5, zoom: 1.0)}
     {magnified}</svg>
 
     """
@@ -120,17 +127,19 @@ fn paper(frame: Bounds, scheme: Palette) -> Text {
 }
 
 // Shows all that's on the paper. Only paint has widths of its own, so only those are magnified.
-fn layers(is_painted: Bool, ink_width: F64, zoom: F64) -> Text {
-  above = """
-    <use href='#drawing' stroke-width='{ink_width / zoom}'/>
-    <use href='#wheels' stroke-width='{1.2 / zoom}'/>
-    """
-  if not is_painted { return above }
+fn layers(scheme: Palette, is_painted: Bool, ink_width: F64, zoom: F64) -> Text {
+  inked = "<use href='#drawing' stroke-width='{ink_width / zoom}'/>"
+  if not is_painted {
+    return "{inked}\n<use href='#wheels' stroke-width='{wheel_width / zoom}'/>"
+  }
 
+  (rim_edge, arm_edge) = (palette.opposite(scheme.rim), palette.opposite(scheme.arm))
   """
     <use href='#paint'/>
     <use href='#edges' stroke-width='{(ink_width + 2.0 * edge_width) / zoom}'/>
-    {above}
+    {inked}
+    <use href='#wheels' stroke='{rim_edge}' color='{arm_edge}' stroke-width='{(wheel_width + 2.0 * wheel_edge_width) / zoom}'/>
+    <use href='#wheels' stroke='{scheme.rim}' color='{scheme.arm}' stroke-width='{wheel_width / zoom}'/>
     """
 }
 
@@ -322,25 +331,37 @@ fn Joint.rotation_after(self, turns: Int) -> Text {
   "{number(@degrees + 360.0 * F64(turns), chain.places)} {number(@hub, chain.places)} 0"
 }
 
-fn wheels(kept: Chain, scheme: Palette, timing: Str) -> Text {
+// Above paint the wheels are opaque, and are shown twice: first wider, as their own edges. So they
+// have no colors here, and each <use> gives the rims its `stroke` and the arms its `color`.
+fn wheels(kept: Chain, scheme: Palette, is_painted: Bool, timing: Str) -> Text {
+  rim_color: Text = if is_painted { "" } else { " stroke='{scheme.rim}'" }
+  rim_opacity = if is_painted { "" } else { " stroke-opacity='0.5'" }
+  arm_color: Text = if is_painted { "currentColor" } else { "{scheme.arm}" }
+
   center = "{number(kept.center.x, chain.places)} {number(kept.center.y, chain.places)}"
-  var svg = "<g id='wheels' stroke='{scheme.rim}' transform='translate({center})'>\n"
+  var svg = "<g id='wheels'{rim_color} transform='translate({center})'>\n"
 
   all = joints(kept.circles)
   shown = min(all.size, most_circles_shown)
   for i, joint in all[..shown] {
     (hub, radius) = (number(joint.hub, chain.places), number(kept.circles[i].radius, chain.places))
     svg.add(open_turning_group([joint], timing))
-    svg.add("<circle cx='{hub}' r='{radius}' stroke-opacity='0.5'/>")
-    svg.add("<path d='M{hub},0h{radius}' stroke='{scheme.arm}'/>\n")
+    svg.add("<circle cx='{hub}' r='{radius}'{rim_opacity}/>")
+    svg.add("<path d='M{hub},0h{radius}' stroke='{arm_color}'/>\n")
   }
 
   svg.add(open_turning_group(all[shown..], timing))
-  tip = number(math.sum_of(kept.circles, circle => circle.radius), chain.places)
-  svg.add(
-    "<path id='pen' d='M{tip},0 h0' stroke='{scheme.pen}' stroke-width='7' vector-effect='non-scaling-stroke'/>\n"
-  )
+  tip = math.sum_of(kept.circles, circle => circle.radius)
+  if is_painted {
+    svg.add(dot("pen-edge", tip, palette.opposite(scheme.pen), pen_width + 2.0 * edge_width))
+  }
+
+  svg.add(dot("pen", tip, scheme.pen, pen_width))
   svg + "</g>".repeat(shown + 2)
+}
+
+fn dot(id: Str, x: F64, color: Color, width: F64) -> Text {
+  "<path id='{id}' d='M{number(x, chain.places)},0 h0' stroke='{color}' stroke-width='{width}' vector-effect='non-scaling-stroke'/>\n"
 }
 
 // The group's own `transform` is the opening pose, for viewers that don't animate. The first
@@ -375,7 +396,7 @@ fn lens(
     <circle r='{lens_radius}' fill='{scheme.glass}'/>
     <g clip-path='url(#lens)'><g id='zoom' transform='scale({zoom})'><g transform='translate({slides[0]})'>
     <animateTransform attributeName='transform' type='translate' values='{slides.join(";")}' {timing}/>
-    {layers(is_painted, ink_width: 7.0, zoom: zoom)}
+    {layers(scheme, is_painted, ink_width: 7.0, zoom: zoom)}
     </g></g></g>
     <circle r='{lens_radius}' stroke='{scheme.arm}' stroke-width='3'/>
     </g>

@@ -35,7 +35,7 @@ fn known_attributes(element: Str) -> Text {
     "title" | "defs" => ""
     "clipPath" => "id"
     "g" => "transform opacity clip-path {painting}"
-    "use" => "href stroke-dasharray visibility {painting}"
+    "use" => "href color stroke-dasharray visibility {painting}"
     "path" => "d vector-effect fill-opacity fill-rule {painting}"
     "circle" => "cx r {painting}"
     "rect" => "x y width height {painting}"

@@ -19,7 +19,7 @@ pub fn on(paper: Color) -> Palette {
     paper,
     glass: paper,
     rim: standing_out(paper, [night.rim, rgb(0x06, 0x4a, 0x8c)]),
-    arm: standing_out(paper, [night.arm, rgb(0x55, 0x65, 0x7a)]),
+    arm: standing_out(paper, [night.arm, rgb(0x2b, 0x36, 0x45)]),
     pen: standing_out(paper, [night.pen, rgb(0xd6, 0x17, 0x3a)]),
   }
 }
@@ -31,7 +31,8 @@ fn standing_out(paper: Color, preferred: [Color]) -> Color {
   preferred.first_where(color => contrast(color, paper) >= least_contrast) else opposite(paper)
 }
 
-// Returns black or white, whichever differs more from this color.
+// Returns black or white, whichever differs more from this color. Their contrast is over 4, so a
+// line of this color with edges of that one has a part whose contrast is over 2 on any paint.
 pub fn opposite(color: Color) -> Color {
   if contrast(color, black) >= contrast(color, white) { black } else { white }
 }

@@ -129,19 +129,27 @@ fn read_subpath(text: Str) -> Stroke {
 
 fn view_of(shapes: [Shape]) -> View {
   drawing = shapes.filter(shape => shape.is_inside("drawing"))
-  wheels = shapes.filter(shape => shape.is_inside("wheels") and not shape.is_inside("pen"))
+
+  // If the wheels are shown twice, the lower ones are only their edges.
+  upper = shapes.last_where(shape => shape.is_inside("pen"))?.use_of_wheels()
+  chain = shapes.filter(shape => shape.is_inside("wheels") and shape.use_of_wheels() == upper)
+  wheels = chain.filter(shape => not shape.is_inside("pen") and not shape.is_inside("pen-edge"))
   View {
     guides: drawing.filter(shape => shape.animated("visibility", 0.0) is none),
     lines: drawing.filter(shape => shape.animated("visibility", 0.0) is not none),
     rims: wheels.filter(shape => shape.name() == "circle"),
     arms: wheels.filter(shape => shape.name() != "circle"),
-    pens: shapes.filter(shape => shape.is_inside("pen")),
+    pens: chain.filter(shape => shape.is_inside("pen")),
   }
 }
 
 fn Shape.name(self) -> Str { @layers[@layers.size - 1].name }
 
 fn Shape.is_inside(self, id: Str) -> Bool { @layers.any(layer => layer.get("id") == id) }
+
+fn Shape.use_of_wheels(self) -> Frozen<Element>? {
+  @layers.first_where(layer => layer.get("href") == "#wheels")
+}
 
 fn Shape.inherited(self, attribute: Str) -> Str? {
   for layer in reverse @layers {
@@ -152,6 +160,11 @@ fn Shape.inherited(self, attribute: Str) -> Str? {
 }
 
 fn Shape.fill(self) -> Str { @inherited("fill") else "black" }
+
+fn Shape.stroke(self) -> Str? {
+  color = try @inherited("stroke")
+  if color == "currentColor" { @inherited("color") else "black" } else { color }
+}
 
 // Returns where one of the shape's own points is on the screen.
 pub fn Shape.place(self, p: Point, time: F64?) -> Point {
@@ -281,7 +294,7 @@ pub fn Film.strength(self, shape: Shape, p: Point, time: F64?) -> F64 {
   [left, top, width, height] = @view_box else panic("a viewBox has four numbers")
   background =
     @fills.last_where(fill => fill.is_unclipped(p, time) and fill.encloses(p, time)) else return 0.0
-  color = shape.inherited("stroke") else "none"
+  color = shape.stroke() else "none"
   is_dot = shape.name() == "path" and shape.length == 0.0
   is_seen = shape.shown_at(time) is not none
     and left <= p.x <= left + width
@@ -328,7 +341,9 @@ pub fn Film.color_at(self, p: Point, time: F64?, with_wheels: Bool = false) -> R
 
     var painted = color
     for shape in group {
-      if with_wheels or not shape.is_inside("wheels") { painted = shape.painted_over(painted, p, time) }
+      if with_wheels or not shape.is_inside("wheels") {
+        painted = shape.painted_over(painted, p, time)
+      }
     }
 
     color = color.mix(painted, opacity)
@@ -346,7 +361,7 @@ fn Shape.painted_over(self, under: Rgb, p: Point, time: F64?) -> Rgb {
     color = color.mix(rgb(@fill()), number(@inherited("fill-opacity") else "1"))
   }
 
-  stroke = @inherited("stroke") else return color
+  stroke = @stroke() else return color
   if @inherited("stroke-linecap") != "round" or @inherited("stroke-linejoin") != "round" {
     panic("a line's ends or corners aren't round")
   }
@@ -389,4 +404,4 @@ fn Shape.distance_to_line(self, p: Point, shown: F64) -> F64 {
   nearest
 }
 
-pub fn Shape.stroke_color(self) -> Rgb { rgb(@inherited("stroke") else "none") }
+pub fn Shape.stroke_color(self) -> Rgb { rgb(@stroke() else "none") }

@@ -1,9 +1,15 @@
-// Runs the real main with --paint, and measures how the wheels stand out from what's under them.
+// Measures how the wheels and the pen stand out from the paint and the paper that's under them.
 import colors { Color, rgb }
+import math { tau }
 import server/scenarios { run_command }
-import ./geometry { Point, direction }
+import ./animation { Style }
+import ./chain { Chain, Circle, Fit }
+import ./coloring { Coat, Coloring, Line }
+import ./geometry { Point, direction, point }
 import ./main
+import ./painting { Painting, Pass }
 import ./player { Film, Rgb }
+import ./samples { Run }
 
 fn with_tool(scene: fn()) { scenarios.run(main.main, autostart: false, scene) }
 
@@ -55,30 +61,43 @@ test "the wheels can be followed across a slate disk, all through the hold" with
 
 fn width_of(section: [F64]) -> F64 { F64(section.count(ratio => ratio > 1.0)) * step }
 
-// A lone circle has one wheel, whose rim runs along it. So this wide line is under all of it.
-fn expect_wheel_to_stand_out(paper: Color, paint: Color) {
-  input = "<svg><circle r='9' stroke='{paint}' stroke-width='20'/></svg>"
-  with_tool(() => {
-    film = player.load(run_command("--paint --paper {paper} -z 3", input: input).stdout)
-    expect film.lens is not none
-    for view in film.views() {
-      for time in [none, some(0.04)] {
-        [rim] = view.rims else panic("expected one wheel")
-        (hub, pen) = (rim.start_at(time), view.pen_at(time))
-        (arm, ahead) = (pen - hub, (pen - hub).rotate(direction(0.2)))
-        for section in [
-          film.cross_section(hub + ahead, ahead, 12, time),
-          film.cross_section(pen.mix(hub, 0.2), arm.perpendicular(), 12, time),
-        ] {
-          expect stands_out(section) and width_of(section) <= 3.0
-        }
+// One wheel draws a circle, whose paint is wide enough to lie under all of the wheel.
+fn film_of_one_wheel(paper: Color, paint: Color) -> Film {
+  trace = List.filled_by(50, i => direction(tau * F64(i) / 50.0) * 300.0)
+  circles = [Circle { turns: 1, radius: 300.0, degrees: 0.0 }]
+  fit = Fit { chain: Chain { center: point(0.0, 0.0), circles }, trace, missed: 0 }
+  line = Line { coat: Coat { color: paint }, width: 700.0 }
+  painting = Painting {
+    paper,
+    colorings: [Coloring { ink: paint, fill: none, line }],
+    passes: [Pass { shape: 0, is_backward: false }],
+  }
 
-        // This passes between the rim and the arm, and leaves out where they meet.
-        dot = film.cross_section(pen, arm + arm.perpendicular(), 30, time)
-        expect stands_out(dot[45..]) and width_of(dot) < 10.0
+  style = Style { loop_time: 1s, zoom: 3.0, painting }
+  player.load(animation.render(fit, [Run { first: 0, last: 50 }], style))
+}
+
+fn expect_wheel_to_stand_out(paper: Color, paint: Color) {
+  film = film_of_one_wheel(paper, paint)
+  expect film.lens is not none
+  for view in film.views() {
+    for time in [none, some(0.04)] {
+      [rim] = view.rims else panic("expected one wheel")
+      (hub, pen) = (rim.start_at(time), view.pen_at(time))
+      (arm, ahead) = (pen - hub, (pen - hub).rotate(direction(0.2)))
+      for section in [
+        film.cross_section(hub + ahead, ahead, 12, time),
+        film.cross_section(pen.mix(hub, 0.2), arm.perpendicular(), 12, time),
+      ] {
+        expect stands_out(section) and width_of(section) <= 3.0
       }
+
+      // Each end of this is clear of the rim and the arm. In the lens the pen's edge may lie on
+      // the ink's own at one end, but not at both.
+      dot = film.cross_section(pen, arm + arm.perpendicular(), 30, time)
+      expect (stands_out(dot[..15]) or stands_out(dot[45..])) and width_of(dot) < 10.0
     }
-  })
+  }
 }
 
 data Channels { red: u8, green: u8, blue: u8 }
@@ -88,12 +107,12 @@ fn Channels.color(self) -> Color { rgb(@red, @green, @blue) }
 test "no paper or paint hides a rim, an arm or the pen, and they stay fine" (
   paper: Channels,
   paint: Channels,
-) with scenarios {
+) {
   expect_wheel_to_stand_out(paper.color(), paint.color())
 }
 
 // Contrast is all in the lightness, so the worst paint for any line is as bad as some gray.
-test "they stand out over grays of all shades, on light, middling and dark paper" with scenarios {
+test "they stand out over grays of all shades, on light, middling and dark paper" {
   (paper, paint) = (u8(each(0, 110, 125, 255)), u8(each(0..=17) * 15))
   expect_wheel_to_stand_out(rgb(paper, paper, paper), rgb(paint, paint, paint))
 }

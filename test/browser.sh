@@ -91,6 +91,24 @@ for spot in '-200 -200' '120 120'; do
   cmp -s found.png expected.png || { echo "the paint is wrong at $spot in the hold"; exit 1; }
 done
 
+# Over slate paint, a lone circle's rim and arm are each a line of some other color with white edges.
+echo "<svg><circle r='9' stroke='#567' fill='#567'/></svg>" | "$PROGRAM" --paint > wheel.svg 2> report
+look_at_wheel() {
+  with_script "
+    svg.setCurrentTime(0)
+    svg.setAttribute('viewBox', '$1 0.5 0.5')" < wheel.svg > "$2.svg"
+  screenshot "$2"
+}
+
+look wheel.svg '-320 -320' 0 white
+look wheel.svg '-99 -99' 0 slate
+for spots in '150,-0.25 150,0.75' '0,299.75 0,300.75'; do
+  look_at_wheel "${spots% *}" line
+  look_at_wheel "${spots#* }" edge
+  cmp -s edge.png white.png && ! cmp -s line.png white.png && ! cmp -s line.png slate.png \
+    || { echo "the wheel has no line or no edge at $spots"; exit 1; }
+done
+
 # A shape with a CSS transform is painted where Chromium shows it, and not where its attribute says.
 cat > moved.svg <<'END'
 <svg xmlns='http://www.w3.org/2000/svg'>
