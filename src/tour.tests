@@ -69,3 +69,40 @@ test "the shuffled dashes of a square are toured around it" (seed: u8) {
   rng.shuffle(edit dashes)
   expect hop_length(join(dashes).route) == 40.0
 }
+
+type Cuts = Int where 1 <= it <= 40
+
+// The grid makes ties common, and the first of them has to win, so that the tour stays the same.
+test "a stroke goes where trying every gap and every point would put it" (
+  sketch: Sketch,
+  cuts: Cuts,
+) {
+  strokes = sketch.strokes().map(line => {
+    var points: List<Point> = [line.start()]
+    for i in 1..line.points.size {
+      for cut in 1..=cuts {
+        points.push(line.points[i - 1].mix(line.points[i], F64(cut) / F64(cuts)))
+      }
+    }
+
+    Stroke { points }
+  })
+
+  visits = plan(strokes)
+  for next in 0..strokes.size {
+    others = visits.filter(visit => visit.stroke != next)
+    var tried = List<Insertion>()
+    for position in 1..=others.size {
+      for visit in possible_visits(strokes, next) {
+        tried.push(Insertion {
+          position,
+          visit,
+          detour: gap_before(others, position).detour(visit),
+        })
+      }
+    }
+
+    cheapest = tried.min_by(insertion => insertion.detour) else continue
+    expect cheapest_insertion(others, strokes, next) == cheapest
+  }
+}

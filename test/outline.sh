@@ -40,3 +40,11 @@ expect_quick() {
 }
 
 { rim 5000; scatter "$square" 8.5; } | expect_quick 'squares' '1,001 strokes, 14093 px of hops'
+
+# The same goes wherever the rim stands in the file, and whatever is inside it. A coarse tolerance
+# leaves mostly the tour to be timed.
+circle='a1.5 1.5 0 0 1 3 0a1.5 1.5 0 0 1-3 0z'
+{ scatter "$circle" 8.5; rim 5000; } | expect_quick 'circles' '14530 px of hops' -t 9
+
+# From near the center, much of the rim is about equally far.
+{ rim 5000; scatter 'h3' 1; } | expect_quick 'huddled dashes' '1492 px of hops' -t 9
