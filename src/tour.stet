@@ -131,7 +131,7 @@ fn Gap.detour(self, visit: Visit) -> F64 {
   distance(@from, visit.start) + distance(visit.end, @to) - distance(@from, @to)
 }
 
-// No visit to a stroke inside these bounds has a smaller detour than this.
+// No visit that starts and ends inside these bounds has a smaller detour than this.
 fn Gap.least_detour(self, bounds: Bounds) -> F64 {
   bounds.distance_to(@from) + bounds.distance_to(@to) - distance(@from, @to)
 }
@@ -155,23 +155,46 @@ fn possible_visits(strokes: [Stroke], stroke: Size) -> List<Visit> {
 
 data Insertion { position: Size, visit: Visit, detour: F64 }
 
+// Fewer visits than this are as quick to try as to rule out.
+const smallest_batch = 16
+
 fn cheapest_insertion(visits: [Visit], strokes: [Stroke], stroke: Size) -> Insertion {
   claim result.visit.stroke == stroke and result.visit.suits(strokes)
 
   candidates = possible_visits(strokes, stroke)
   bounds = strokes[stroke].bounds()
+
+  // A loop may have a million points, and its own box rules out no gap that's inside it. So its
+  // visits come in batches of neighbors, and each batch has a box too.
+  batch_size = max(candidates.size.isqrt(), smallest_batch)
+  boxes = candidates.chunks(batch_size).map(bounds_of)
+
   var best = Insertion { position: 0, visit: candidates[0], detour: F64.infinity() }
   for position in 1..=visits.size {
     gap = gap_before(visits, position)
     if gap.least_detour(bounds) >= best.detour { continue }
 
-    for visit in candidates {
-      detour = gap.detour(visit)
-      if detour < best.detour { best = Insertion { position, visit, detour } }
+    for i, box in boxes {
+      if gap.least_detour(box) >= best.detour { continue }
+
+      for visit in candidates[i * batch_size..].first_items(batch_size) {
+        detour = gap.detour(visit)
+        if detour < best.detour { best = Insertion { position, visit, detour } }
+      }
     }
   }
 
   best
+}
+
+// Returns the box in which the pen lands and lifts on these visits.
+fn bounds_of(visits: [Visit]) -> Bounds {
+  var bounds = Bounds.around(visits[0].start)
+  for visit in visits {
+    bounds = bounds.union(Bounds.around(visit.start)).union(Bounds.around(visit.end))
+  }
+
+  bounds
 }
 
 // Takes each stroke out of the tour, and puts it back wherever and however it costs least. Returns
