@@ -160,6 +160,24 @@ test "a stroke keeps the frame" with scenarios {
 
 const clip_notice = "epicycles: clips and masks are ignored, so what they hide is drawn\n"
 
+test "a clip or a mask on the background is mentioned, and changes nothing else" with scenarios {
+  rect = `<rect width="100" height="100" fill="navy"/>`
+  (options, cut) = each([
+    ("--paint", rect.replace("/>", ` clip-path="url(#c)"/>`)),
+    ("", `<g mask="url(#m)">` + rect + "</g>"),
+  ])
+  opening =
+    `<svg viewBox="0 0 100 100"><clipPath id="c"><circle cx="50" cy="50" r="45"/></clipPath>`
+      + `<mask id="m"><circle cx="50" cy="50" r="45" fill="white"/></mask>`
+  ending = `<path d="M30 70L50 25L70 70Z" fill="gold"/></svg>`
+  with_tool(() => {
+    plain = run_command(options, input: opening + rect + ending)
+    report = plain.stderr.trim_prefix(background_notice)
+    expect run_command(options, input: opening + cut + ending)
+      == CommandResult { stdout: plain.stdout, stderr: background_notice + clip_notice + report }
+  })
+}
+
 test "each notice comes once, in order, before the report or a failure" with scenarios {
   rect = "<rect width='100%' height='100%'/>"
   clipped = "<g mask='url(#m)'>{two_lines}{two_lines}</g>"
