@@ -76,9 +76,16 @@ test "a background has square corners and a fill, and shows no stroke" {
     ("stroke-width='0'", "stroke='red' stroke-width='0.1mm'", false),
     ("stroke='red'", "fill='none'", false),
     ("stroke='red'", "fill='none' stroke-width='0'", false),
-    ("", "clip-path='url(#c)'", true),
   ])
   expect is_left_out(page, "<g {group}><rect width='100' height='50' {own}/></g>") == is_background
+}
+
+test "a background that's clipped or masked is still left out, and both are mentioned" {
+  clip = each("clip-path='url(#c)'", "mask='url(#m)'", "style='mask-image: url(#m)'")
+  backdrop = each("<rect @ #/>", "<g @><a><rect #/></a></g>")
+  found = read(page, backdrop.replace("#", "width='100' height='50'").replace("@", clip) + emblem)
+  expect found.notices == [:left_out_background, :ignored_clips]
+  expect found.strokes == read(page, emblem).strokes
 }
 
 expect not is_left_out(page, "<path d='M0 0H100V50H0Z'/>")

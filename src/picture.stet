@@ -72,9 +72,9 @@ fn compose(shown: [Shape], has_skipped_rules: Bool) -> Picture {
   claim (first == 1) == (shown.size > 1 and shown[0].fills_page)
 
   // The others are mentioned just when they apply, and each notice comes once, in the table's
-  // order.
+  // order. A clip counts on any shape that shows, whatever then becomes of that shape.
   claim result.notices.has(:skipped_rules) == has_skipped_rules
-  claim result.notices.has(:ignored_clips) == shown[first..].any(shape => shape.is_clipped)
+  claim result.notices.has(:ignored_clips) == shown.any(shape => shape.is_clipped)
   claim every i in 1..result.notices.size { Int(result.notices[i - 1]) < Int(result.notices[i]) }
 
   // The shapes keep their order and their colors, and only a background's fill becomes paper.
