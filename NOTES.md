@@ -40,7 +40,7 @@
 - The `viewBox` only gives the page, and cuts nothing off. One that isn't four numbers with a positive size counts as missing. A transform on the root moves the page too.
 - A background may miss the page's edge by a millionth of the page. A stroke that's transparent or has a width of 0 doesn't keep it as a frame.
 - A rectangle's `x`, `y`, `width` and `height` may be percentages of the page's width or height. As in a browser, `x` and `y` count from 0, wherever the `viewBox` begins.
-- There's a warning if a shape that's drawn, or a group around it, has a `clip-path`, `mask` or `mask-image` other than `none`.
+- There's a warning if a shape that's drawn, a background that's left out, or a group around either has a `clip-path`, `mask` or `mask-image` other than `none`.
 - The warnings come even if the picture then has no strokes or can't be saved. A picture that can't be read gets only its error.
 - A picture is refused, rather than partly drawn, if it shows `<text>`, `<use>`, `<image>`, `<switch>`, `<foreignObject>` or a nested `<svg>`, or has a shape measured in a unit other than px, apart from those percentages. So is one with a `transform-origin` or `transform-box`, with `d`, `rotate`, `scale`, `translate` or `offset-path` in a `style` or a sheet, or with an XML entity of its own in a shape, a group or a sheet that's applied. A part that's hidden only by its `visibility` or its paint still counts for this.
 - A line may be drawn from either end, and a loop from any of its points.

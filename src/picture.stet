@@ -87,7 +87,7 @@ fn compose(shown: [Shape], has_skipped_rules: Bool) -> Picture {
   var notices = List<Notice>()
   if has_skipped_rules { notices.push(:skipped_rules) }
   if has_background { notices.push(:left_out_background) }
-  if drawn.any(shape => shape.is_clipped) { notices.push(:ignored_clips) }
+  if shown.any(shape => shape.is_clipped) { notices.push(:ignored_clips) }
   Picture {
     strokes: drawn.flat_map(shape => shape.strokes),
     colorings: drawn.map(shape => shape.coloring),
