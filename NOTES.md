@@ -1,7 +1,7 @@
 # Notes
 
 ## Open questions
-- **Does a fill with no area count as painting nothing?** A browser shows nothing for `<path d="M0 0H9"/>`, which has the default fill and no stroke. It's still toured, since it has a fill and the ticket named only widths of 0 and transparent colors.
+- **Should `-webkit-transform` and `-webkit-transform-origin` be read or refused?** Browsers obey them. They're ignored, since no ticket names them, so a shape that relies on one without the plain property is in the wrong place.
 
 ## Rules that must always hold
 1. Each stroke is toured exactly once, from end to end.
@@ -36,7 +36,7 @@
 - A `<style>` whose `media` is anything but empty, `all` or `screen` is skipped with a warning, even if it has no rules. Case and spaces around the word don't matter.
 - Selectors are names, `*`, classes and ids, which may be joined, nested as descendants or children, and listed. Case matters in them, and an element's prefix doesn't.
 - A rule with any other selector, with an escape in its selector or with a rule nested in it is skipped whole, with a warning. So is an `@` rule, and a sheet that's linked or is inside an XML entity.
-- A CSS transform that can't be read is refused even where a browser would fall back on a weaker rule or the attribute. So are `inherit`, `initial`, `unset` and `revert`. The message gives the value, and the place of the element that it applies to. One that's overridden or has no value is ignored, and so is `-webkit-transform`.
+- A CSS transform that can't be read is refused even where a browser would fall back on a weaker rule or the attribute. So are `inherit`, `initial`, `unset` and `revert`. The message gives the value, and the place of the element that it applies to. One that's overridden or has no value is ignored.
 - The `viewBox` only gives the page, and cuts nothing off. One that isn't four numbers with a positive size counts as missing. A transform on the root moves the page too.
 - A background may miss the page's edge by a millionth of the page. A stroke that's transparent or has a width of 0 doesn't keep it as a frame.
 - A rectangle's `x`, `y`, `width` and `height` may be percentages of the page's width or height. As in a browser, `x` and `y` count from 0, wherever the `viewBox` begins.
