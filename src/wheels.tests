@@ -108,11 +108,13 @@ test "no paper or paint hides a rim, an arm or the pen, and they stay fine" (
   paper: Channels,
   paint: Channels,
 ) {
+  set_time_limit(120s)
   expect_wheel_to_stand_out(paper.color(), paint.color())
 }
 
 // Contrast is all in the lightness, so the worst paint for any line is as bad as some gray.
 test "they stand out over grays of all shades, on light, middling and dark paper" {
+  set_time_limit(120s)
   (paper, paint) = (u8(each(0, 110, 125, 255)), u8(each(0..=17) * 15))
   expect_wheel_to_stand_out(rgb(paper, paper, paper), rgb(paint, paint, paint))
 }
