@@ -1,27 +1,19 @@
 # Notes
 
-## Open questions
-- **Should `-webkit-transform` and `-webkit-transform-origin` be read or refused?** Browsers obey them. They're ignored, since no ticket names them, so a shape that relies on one without the plain property is in the wrong place.
-
 ## Rules that must always hold
 1. Each stroke is toured exactly once, from end to end.
 2. Hops leave no ink.
-3. Every circle makes a whole number of turns per loop, so the ending meets the beginning.
-4. The circles kept meet the tolerance at every sample, or the shortfall is reported.
-5. Circles are added from largest to smallest, and none is added once the trace is close enough.
-6. What I see is what was measured: the ink is where the circles put the pen, and the magnified view stays on the pen.
-7. No detail that's larger than both the tolerance and 0.05 px is lost between two samples.
-8. A picture gives the same animation whether its styles are in attributes, in `style` or in a sheet. A transform has SVG's syntax in its attribute, and CSS's in the other two.
-9. Giving a picture a background where it had none, or a hidden layer, doesn't change the animation. With `--paint`, a background changes only the paper and what's colored to stand out on it. Text that only `visibility` or its paint hides is still refused.
-10. A skipped style rule, a background that's left out, or an ignored clip or mask is always mentioned. So is paint that can't be read, if it gets painted.
-11. Paint comes only from the pen's trace, and no shape is painted in a loop before its last stroke is finished.
-12. Away from edges, the finished painting has the picture's colors, as README.md says they're read.
-13. Painting changes no tour, circle, report or exit code.
-14. In every loop, the finished drawing stays whole for at least the hold.
-15. No wheel ever stops or changes speed.
-16. A hold of `0s` changes nothing.
-17. A transform that's accepted puts a shape where a browser puts it.
-18. No color of paint or paper hides the wheels or the pen.
+3. Every circle turns at one speed, never stops, and makes a whole number of turns per loop, so the ending meets the beginning.
+4. Circles are added from largest to smallest, and none is added once the trace meets the tolerance at every sample. If it never does, the shortfall is reported.
+5. What's seen is what was measured: the ink is where the circles put the pen, and the magnified view stays on the pen.
+6. No detail that's larger than both the tolerance and 0.05 px is lost between two samples.
+7. A picture gives the same animation whether its styles are in attributes, in `style` or in a sheet. A transform has SVG's syntax in its attribute and CSS's in the other two, and one that's accepted puts a shape where a browser puts it.
+8. Giving a picture a background where it had none, or a hidden layer, doesn't change the animation. With `--paint`, a background changes only the paper and what's colored to stand out on it.
+9. A skipped style rule, a background that's left out, or an ignored clip or mask is always mentioned. So is paint that can't be read, if it gets painted.
+10. Paint comes only from the pen's trace, and changes no tour, circle, report or exit code. No shape is painted in a loop before its last stroke is finished.
+11. Away from edges, the finished painting has the picture's colors, as README.md says they're read.
+12. In every loop, the finished drawing stays whole for at least the hold.
+13. No color of paint or paper hides the wheels or the pen.
 
 ## Other rules that a user would notice
 - The picture is an SVG file, or bare SVG path data. A file that starts with UTF-16's byte order mark is refused, with advice to save it as UTF-8.
@@ -30,7 +22,7 @@
 - There's no limit on circles unless the user gives one. A drawing that falls short is still written.
 - Each subpath is a stroke, and a filled shape gives its outline, even if it has no area. One with no length is a dot.
 - Shapes that are hidden, squashed flat by a transform or inside `<defs>`, or paint nothing, are left out, with or without `--paint`. A stroke of width 0 paints nothing, and nor does a wholly transparent paint, even through `currentColor`.
-- Dashes, markers, clips, masks, `paint-order`, `vector-effect`, animations and namespaces are ignored, as are colors and line widths without `--paint`. So is an element that browsers don't know, such as Inkscape's `<flowRoot>`.
+- Dashes, markers, clips, masks, `paint-order`, `vector-effect`, `-webkit-transform`, `-webkit-transform-origin`, animations and namespaces are ignored, as are colors and line widths without `--paint`. So is an element that browsers don't know, such as Inkscape's `<flowRoot>`.
 - A `<style>` is applied wherever it stands, with CSS's priority. A property does the same there as in `style`.
 - In a sheet or a `style`, a `url()` with no quotes runs to its first `)` that isn't escaped. Nothing in it begins a comment, a string or a block.
 - A `<style>` whose `media` is anything but empty, `all` or `screen` is skipped with a warning, even if it has no rules. Case and spaces around the word don't matter.
