@@ -1,28 +1,11 @@
 // Runs the real main with --hold, and plays what it writes.
 import server/scenarios { CommandResult, run_command }
+import ./commands { played, with_tool }
 import ./geometry { distance, point }
-import ./main
+import ./pictures { document, squares, two_lines }
 import ./player { Film, rgb }
 
-fn with_tool(scene: fn()) { scenarios.run(main.main, autostart: false, scene) }
-
-fn document(body: Str) -> Text {
-  "<svg xmlns='http://www.w3.org/2000/svg' viewBox='0 0 100 100'>{body}</svg>"
-}
-
-const two_lines = document(`<path d="M10 10H20M10 15H20" fill="none" stroke="black"/>`)
-const circle = document(`<circle cx="50" cy="50" r="40"/>`)
-
-const squares = document(
-  `<path fill="navy" d="M10 10H70V70H10Z M30 30V50H50V30Z"/>`
-    + `<rect x="60" y="60" width="30" height="30" fill="gold"/>`
-)
-
-fn played(options: Str, input: Str, report: Str = "") -> Film {
-  run = run_command(options, input: input)
-  expect run.exit_code == 0 and run.stderr.contains(report)
-  player.load(run.stdout)
-}
+const circle = `<circle cx="50" cy="50" r="40"/>`
 
 // Returns moments from the start of a hold, which is this much of the loop, to the loop's end.
 fn moments_of(share: F64) -> List<F64> { List.filled_by(8, i => 1.0 - share * F64(7 - i) / 7.0) }
@@ -37,7 +20,7 @@ fn Film.is_inked_at(self, time: F64) -> Bool {
 
 test "two lines are whole for the second half of the loop, and then fade" with scenarios {
   with_tool(() => {
-    film = played("--hold 10s", two_lines, "2 strokes, 600 px of hops")
+    film = played("--hold 10s", document(two_lines), "2 strokes, 600 px of hops")
     expect film.durations.keys() == ["20s indefinite"] and film.stage.lines.size == 2
     expect moments_of(0.5).all(time => film.is_inked_at(time)) and not film.is_inked_at(0.48)
     for guide in film.stage.guides {
@@ -49,7 +32,7 @@ test "two lines are whole for the second half of the loop, and then fade" with s
 
 test "painted squares are whole for the second half of the loop" with scenarios {
   with_tool(() => {
-    film = played("--paint -z 6 --loop-time 8s --hold 4s", squares, "3 strokes,")
+    film = played("--paint -z 6 --loop-time 8s --hold 4s", document(squares), "3 strokes,")
     expect film.durations.keys() == ["8s indefinite"]
     for time in moments_of(0.5) {
       for (at, color) in [(-200.0, "navy"), (-75.0, "white"), (110.0, "gold"), (250.0, "gold")] {
@@ -63,7 +46,7 @@ test "painted squares are whole for the second half of the loop" with scenarios 
 
 // With no hold, the pen goes round a circle without lifting, and a dot has only two samples.
 test "a lone loop or dot is painted just before even the shortest hold" with scenarios {
-  shape = each(circle, document("<path d='M5 5Z' stroke='black' stroke-width='9'/>"))
+  shape = document(each(circle, "<path d='M5 5Z' stroke='black' stroke-width='9'/>"))
   (hold, share) = each([("1us", 5e-8), ("3s", 0.15), ("10s", 0.5)])
   with_tool(() => {
     film = played("--paint --hold {hold}", shape, "1 stroke, 0 px of hops")
@@ -75,7 +58,7 @@ test "a lone loop or dot is painted just before even the shortest hold" with sce
 
 test "a drawing that falls short is held too" with scenarios {
   with_tool(() => {
-    run = run_command("--hold 5s -n {each(0, 5)}", input: squares)
+    run = run_command("--hold 5s -n {each(0, 5)}", input: document(squares))
     film = player.load(run.stdout)
     expect run.exit_code == 1 and moments_of(0.25).all(time => film.is_inked_at(time))
   })
@@ -85,7 +68,7 @@ test "the wheels turn steadily through the hold, in view on the stage and in the
     with scenarios {
   options = each("", "--paint", "--paint --paper navy")
   with_tool(() => {
-    film = played("-t 3 -z 4 --hold 7s {options}", each(two_lines, circle))
+    film = played("-t 3 -z 4 --hold 7s {options}", document(each(two_lines, circle)))
     for view in film.views() {
       expect view.rotations().size > 1
       for rotation in view.rotations() {
@@ -111,11 +94,11 @@ test "the wheels turn steadily through the hold, in view on the stage and in the
 test "a hold of 0s changes nothing" with scenarios {
   options = each("", "--paint -z 2 --loop-time 3s")
   with_tool(() => {
-    for input in [circle, two_lines] {
+    for input in [circle, two_lines].map(document) {
       expect run_command("{options} --hold 0s", input: input) == run_command(options, input: input)
     }
 
-    expect run_command("{options} --hold 0s", input: circle).stderr
+    expect run_command("{options} --hold 0s", input: document(circle)).stderr
       == "epicycles: 1 stroke, 0 px of hops, 1 circle, within 0.003 px at all 1024 samples\n"
   })
 }
@@ -129,7 +112,7 @@ test "a hold that's unreadable, negative or more than half the loop is refused" 
     "--hold -1s",
   )
   with_tool(() => {
-    run = run_command(options, input: two_lines)
+    run = run_command(options, input: document(two_lines))
     expect run == CommandResult { exit_code: 2, stderr: run.stderr }
     expect run.stderr.contains("--hold")
   })
@@ -137,5 +120,5 @@ test "a hold that's unreadable, negative or more than half the loop is refused" 
 
 test "a hold may be half of the shortest loop or of a very long one" with scenarios {
   options = each("--loop-time 1ms --hold 500us", "--loop-time 200000000h --hold 100000000h")
-  with_tool(() => expect played(options, two_lines).is_inked_at(0.5))
+  with_tool(() => expect played(options, document(two_lines)).is_inked_at(0.5))
 }

@@ -1,8 +1,9 @@
 // Runs the real main, plays what it writes, and compares that with the picture that it was given.
 import server/scenarios { run_command }
+import ./commands { with_tool }
 import ./geometry { Point, Stroke, distance, point }
-import ./main
 import ./picture
+import ./pictures { emblem }
 import ./player { Film }
 import ./sketches { Sketch, is_within, stroke }
 
@@ -101,8 +102,6 @@ fn expect_likeness(input: Str, strokes: [Stroke], tolerance: F64, hold: Duration
   }
 }
 
-fn with_tool(scene: fn()) { scenarios.run(main.main, autostart: false, scene) }
-
 test "each stroke of a sketch gets one line of ink, and nothing else gets any" (sketch: Sketch)
     with scenarios {
   with_tool(() => expect_likeness(path_data(sketch.strokes()), sketch.strokes(), 2.0))
@@ -116,8 +115,6 @@ test "with a hold, a sketch gets the same lines of ink before it begins" (
 ) with scenarios {
   with_tool(() => expect_likeness(path_data(sketch.strokes()), sketch.strokes(), 2.0, 1ms * hold))
 }
-
-const emblem: Str = embed "../examples/emblem.svg"
 
 test "the emblem's ink follows its strokes" with scenarios {
   with_tool(() => expect_likeness(emblem, picture.parse(emblem).strokes, each(5.0, 1.0, 0.25)))

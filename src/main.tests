@@ -1,15 +1,10 @@
 // These tests run the real main on a simulated machine.
 import server/scenarios { CommandResult, read_file, run_command }
+import ./commands { refusal, with_tool }
 import ./geometry { Point, point }
+import ./pictures { emblem, letter_t, two_lines }
 import ./player
 import ./sketches { distance_from, stroke }
-
-// This is already centered and 600 pixels across, so scaling leaves it as it is.
-const letter_t = "M-300 -300H300 M0 -200V300"
-
-fn with_tool(scene: fn()) {
-  scenarios.run(main, autostart: false, files: [("t.path", letter_t)], scene)
-}
 
 test "the ink is within the tolerance of the strokes, and the strokes of the ink" with scenarios {
   with_tool(() => {
@@ -118,7 +113,6 @@ test "a rule still applies after a url() that has a /* in it" with scenarios {
   expect_report(body, "epicycles: 1 stroke, 0 px of hops, 1 circle,")
 }
 
-const two_lines = `<path d="M10 10H20M10 15H20" fill="none" stroke="black"/>`
 const rule_notice = "epicycles: some style rules are ignored, so check the drawing\n"
 
 test "a rule that's skipped is mentioned" with scenarios {
@@ -209,8 +203,6 @@ test "a clip is mentioned before the report, and changes nothing else" with scen
   })
 }
 
-const emblem: Str = embed "../examples/emblem.svg"
-
 test "slowing for corners keeps the emblem's chain short" with scenarios {
   with_tool(() => {
     run = run_command("", input: emblem)
@@ -241,10 +233,6 @@ test "a lone dot needs no circles" with scenarios {
     expect run.stderr
       == "epicycles: 1 stroke, 0 px of hops, 0 circles, within 0 px at all 2 samples\n"
   })
-}
-
-fn refusal(message: Str) -> CommandResult {
-  CommandResult { exit_code: 2, stderr: "epicycles: {message}\n" }
 }
 
 // Expects two lines that are half their length apart, and run this way.

@@ -1,20 +1,9 @@
 // Runs the real main with --paint, and looks at the colors in what it writes.
 import server/scenarios { CommandResult, run_command }
+import ./commands { played, with_tool }
 import ./geometry { point }
-import ./main
+import ./pictures { document, squares }
 import ./player { Film, Rgb, rgb }
-
-fn with_tool(scene: fn()) { scenarios.run(main.main, autostart: false, scene) }
-
-fn document(body: Str) -> Text {
-  "<svg xmlns='http://www.w3.org/2000/svg' viewBox='0 0 100 100'>{body}</svg>"
-}
-
-fn painted(options: Str, input: Str, report: Str = "", exit_code: Int = 0) -> Film {
-  run = run_command("--paint {options}", input: input)
-  expect run.exit_code == exit_code and run.stderr.contains(report)
-  player.load(run.stdout)
-}
 
 // A color may be off by its rounding to a byte.
 fn is_about(found: Rgb?, expected: Rgb) -> Bool {
@@ -28,12 +17,12 @@ fn Film.ends_with(self, x: Int, y: Int, expected: Rgb) -> Bool {
   finished.all(time => is_about(@color_at(point(F64(x), F64(y)), time), expected))
 }
 
-const two_lines = `<g fill="none" stroke-width="0.2"><path d="M10 10H20" stroke="red"/>`
+const red_and_blue_lines = `<g fill="none" stroke-width="0.2"><path d="M10 10H20" stroke="red"/>`
   + `<path d="M10 15H20" stroke="#00f"/></g>`
 
 test "a red line and a blue one are each 12 px wide, on white" with scenarios {
   with_tool(() => {
-    film = painted("", document(two_lines), "2 strokes, 600 px of hops")
+    film = played("--paint", document(red_and_blue_lines), "2 strokes, 600 px of hops")
     for (y, color) in [(-150, "red"), (150, "blue")] {
       expect [-5, 0, 5].all(away => film.ends_with(0, y + away, rgb(color)))
       expect [-7, 7].all(away => film.ends_with(0, y + away, rgb("white")))
@@ -41,12 +30,9 @@ test "a red line and a blue one are each 12 px wide, on white" with scenarios {
   })
 }
 
-const squares = `<path fill="navy" d="M10 10H70V70H10Z M30 30V50H50V30Z"/>`
-  + `<rect x="60" y="60" width="30" height="30" fill="gold"/>`
-
 test "a navy square has an open hole, and a gold square over its corner" with scenarios {
   with_tool(() => {
-    film = painted("-z 6", document(squares), "3 strokes,")
+    film = played("--paint -z 6", document(squares), "3 strokes,")
     for (at, color) in [
       (-200, "navy"),
       (-75, "white"),
@@ -67,7 +53,7 @@ test "a hole follows the fill rule, whichever way the pen goes round" with scena
   inner = (if is_against { clockwise.reversed() } else { clockwise }).join(" ")
   outer = each("M0 0H80V80H0Z", "M0 0H80V80H0")
   with_tool(() => {
-    film = painted("-t 9", document("<path fill-rule='{rule}' d='{outer} M{inner}'/>"))
+    film = played("--paint -t 9", document("<path fill-rule='{rule}' d='{outer} M{inner}'/>"))
     is_open = is_against or rule == "evenodd"
     expect film.ends_with(0, 0, rgb(if is_open { "white" } else { "black" }))
     expect film.ends_with(0, 220, rgb("black"))
@@ -76,7 +62,7 @@ test "a hole follows the fill rule, whichever way the pen goes round" with scena
 
 test "a painting that falls short is still written, and is blobby" with scenarios {
   with_tool(() => {
-    film = painted("-n 5", document(squares), "short of the", exit_code: 1)
+    film = played("--paint -n 5", document(squares), "short of the", exit_code: 1)
     expect film.ends_with(0, -220, rgb("navy")) and film.ends_with(-295, -295, rgb("white"))
   })
 }
@@ -88,7 +74,7 @@ test "a half-transparent triangle is on its background's navy" with scenarios {
     + `<rect class="back" width="100%" height="100%"/>`
     + "<g opacity='0.5'><path class='mark' {triangle}/></g>"
   with_tool(() => {
-    film = painted("", document(body), "left out a background rectangle")
+    film = played("--paint", document(body), "left out a background rectangle")
     expect film.ends_with(0, 0, rgb("navy").mix(rgb("white"), 0.5))
     expect film.ends_with(250, -250, rgb("navy"))
   })
@@ -100,7 +86,7 @@ test "a gradient is painted gray, with a warning" with scenarios {
   body = `<linearGradient id="g"><stop stop-color="red"/><stop offset="1" stop-color="blue"/>`
     + "</linearGradient><path fill='url(#g)' {triangle}/>"
   with_tool(() => {
-    film = painted("--paper black", document(body), warning)
+    film = played("--paint --paper black", document(body), warning)
     expect film.ends_with(0, 0, rgb("#808080")) and film.ends_with(250, -250, rgb("black"))
   })
 }
@@ -151,7 +137,7 @@ test "the wheels, the pen and the lens's rim are light on dark paper, and dark o
     with scenarios {
   (paper, is_dark) = each([("white", false), ("gold", false), ("navy", true), ("#666", true)])
   with_tool(() => {
-    film = painted("-t 9 -z 2 --paper {paper}", document(two_lines))
+    film = played("--paint -t 9 -z 2 --paper {paper}", document(red_and_blue_lines))
     lens_rim = film.shapes[film.shapes.size - 1]
     for shape in film.stage.rims + film.stage.arms + film.stage.pens + [lens_rim] {
       brighter = (shape.stroke_color() - rgb(paper)).dot(rgb("white")) / 255.0
@@ -163,7 +149,7 @@ test "the wheels, the pen and the lens's rim are light on dark paper, and dark o
 test "bare path data is painted as black lines 3.5 px wide, with no fill" with scenarios {
   side = each("1", "9000")
   with_tool(() => {
-    film = painted("-t 0.2", "M0 0H{side}V{side}H0Z")
+    film = played("--paint -t 0.2", "M0 0H{side}V{side}H0Z")
     expect film.ends_with(0, 299, rgb("black")) and film.ends_with(0, 298, rgb("white"))
     expect film.ends_with(0, 301, rgb("black")) and film.ends_with(0, 302, rgb("white"))
   })
@@ -171,8 +157,10 @@ test "bare path data is painted as black lines 3.5 px wide, with no fill" with s
 
 test "an open stroke's fill is closed by an edge with no line on it" with scenarios {
   with_tool(() => {
-    film =
-      painted("", document("<path d='M0 0V60H60V0' fill='gold' stroke='red' stroke-width='4'/>"))
+    film = played(
+      "--paint",
+      document("<path d='M0 0V60H60V0' fill='gold' stroke='red' stroke-width='4'/>"),
+    )
     expect film.ends_with(0, -297, rgb("gold")) and film.ends_with(0, -303, rgb("white"))
     expect film.ends_with(0, 285, rgb("red")) and film.ends_with(0, 315, rgb("red"))
   })
@@ -180,7 +168,7 @@ test "an open stroke's fill is closed by an edge with no line on it" with scenar
 
 test "a lone circle, whose pen never lifts, is painted as its loop ends" with scenarios {
   with_tool(() => {
-    film = painted("", document("<circle r='9' fill='navy'/>"))
+    film = played("--paint", document("<circle r='9' fill='navy'/>"))
     expect film.ends_with(0, 0, rgb("navy"))
     expect is_about(film.color_at(point(0.0, 0.0), 0.9999), rgb("white").mix(rgb("navy"), 0.16))
   })
@@ -193,14 +181,15 @@ test "a dot is painted, and so is a line of any width" with scenarios {
     "d='M0 0H1e-320'",
   )
   with_tool(() => {
-    expect painted("-t 9", document("<path stroke='red' {shape}/>")).ends_with(0, 4, rgb("red"))
+    expect played("--paint -t 9", document("<path stroke='red' {shape}/>"))
+      .ends_with(0, 4, rgb("red"))
   })
 }
 
 test "painting changes no tour, circle, report or exit code" with scenarios {
   options = each("-t 9", "-n 5", "-t 9 -o nowhere/out.svg")
   with_tool(() => {
-    input = document(squares + two_lines)
+    input = document(squares + red_and_blue_lines)
     (plain, run) =
       (run_command(options, input: input), run_command("--paint {options}", input: input))
     expect run == CommandResult { ..plain, stdout: run.stdout }
@@ -220,7 +209,7 @@ test "paper that's unreadable, not opaque or without --paint is refused" with sc
     "--paint --paper blackish",
   )
   with_tool(() => {
-    run = run_command(options, input: document(two_lines))
+    run = run_command(options, input: document(red_and_blue_lines))
     expect run.exit_code == 2 and run.stdout == "" and run.stderr.contains("--paper")
   })
 }

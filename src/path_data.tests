@@ -1,3 +1,4 @@
+import ./pictures { complaint }
 import ./sketches { Sketch, Spot, is_near, stroke }
 
 test "strokes read back, whether written as positions or as steps" (sketch: Sketch) {
@@ -81,17 +82,12 @@ test "an ellipse can be tilted, too small or flat" {
 
 expect parse("M-1e308 0A1 1 0 0 0 1e308 0") fails geometry.Unusable.too_large
 
-fn complaint(text: Str) -> Text {
-  _ = parse(text) catch scan.ParseError(e) { return "{e.line}:{e.column} {e.message}" }
-  "none"
-}
-
 test "a mistake is reported with its place" {
-  expect complaint("L1 1") == "1:1 path data has to begin with M"
-  expect complaint("M1 1\nL2") == "2:3 expected a number"
-  expect complaint("M1 -.") == "1:4 expected a number"
-  expect complaint("M0 0A1 1 0 2 0 1 1") == "1:12 expected an arc's flag, which is 0 or 1"
-  expect complaint("M1 1 X") == "1:6 expected a path command"
-  expect complaint("M1 1Z 5") == "1:7 expected a path command"
-  expect complaint("M1 1e999") == "1:4 expected a number"
+  expect complaint(parse, "L1 1") == "1:1 path data has to begin with M"
+  expect complaint(parse, "M1 1\nL2") == "2:3 expected a number"
+  expect complaint(parse, "M1 -.") == "1:4 expected a number"
+  expect complaint(parse, "M0 0A1 1 0 2 0 1 1") == "1:12 expected an arc's flag, which is 0 or 1"
+  expect complaint(parse, "M1 1 X") == "1:6 expected a path command"
+  expect complaint(parse, "M1 1Z 5") == "1:7 expected a path command"
+  expect complaint(parse, "M1 1e999") == "1:4 expected a number"
 }

@@ -1,3 +1,4 @@
+import ./pictures { complaint }
 import ./sketches { stroke }
 
 fn strokes_of(text: Str) -> List<Stroke> { parse(text).strokes }
@@ -145,28 +146,23 @@ test "a clip or a mask is mentioned just when it's on or around a shape that's d
 
 expect parse("<svg mask='url(#m)'><circle r='1'/></svg>").notices == [:ignored_clips]
 
-fn complaint(text: Str) -> Text {
-  _ = strokes_of(text) catch scan.ParseError(e) { return "{e.line}:{e.column} {e.message}" }
-  "none"
-}
-
 test "a picture is refused if part of it would be lost" {
-  expect complaint("<svg>\n <text>π</text></svg>")
+  expect complaint(parse, "<svg>\n <text>π</text></svg>")
     == "2:2 <text> can't be drawn, so convert it to paths first"
-  expect complaint("<svg><path d='M0'/></svg>")
+  expect complaint(parse, "<svg><path d='M0'/></svg>")
     == "1:6 <path> has a mistake in its outline: expected a number"
-  expect complaint("<svg><g transform='spin()'/></svg>")
+  expect complaint(parse, "<svg><g transform='spin()'/></svg>")
     == "1:6 <g> has a mistake in its transform: expected one of SVG's transforms"
-  expect complaint("<svg><g transform='scale(2)' transform-origin='center'/></svg>")
+  expect complaint(parse, "<svg><g transform='scale(2)' transform-origin='center'/></svg>")
     == "1:6 <g> has a transform-origin, which isn't supported"
-  expect complaint("<svg><line x2='1'/><li") == "1:23 expected </svg>"
-  expect complaint("<svg><g></svg>") == "1:9 unexpected </svg>"
-  expect complaint("<html></html>") == "1:1 <html> isn't inside an <svg>"
+  expect complaint(parse, "<svg><line x2='1'/><li") == "1:23 expected </svg>"
+  expect complaint(parse, "<svg><g></svg>") == "1:9 unexpected </svg>"
+  expect complaint(parse, "<html></html>") == "1:1 <html> isn't inside an <svg>"
 }
 
 test "text that only its visibility or its paint hides is refused" {
   hiding = each("visibility='hidden'", "fill='none'", "fill-opacity='0'")
-  expect complaint("<svg><g {hiding}><text/></g></svg>").contains("<text> can't be drawn")
+  expect complaint(parse, "<svg><g {hiding}><text/></g></svg>").contains("<text> can't be drawn")
 }
 
 test "a shape with a namespace prefix is drawn" {
@@ -197,7 +193,7 @@ test "a prefix changes nothing that's drawn or refused" {
   shape = each_shape()
   expect strokes_of("<s:svg><s:g><s:a><s:{shape}/></s:a></s:g><s:defs><{shape}/></s:defs></s:svg>")
     == strokes_of("<svg><{shape}/></svg>")
-  expect complaint("<svg><s:use/></svg>").contains("can't be drawn")
+  expect complaint(parse, "<svg><s:use/></svg>").contains("can't be drawn")
 }
 
 test "a shape's measurements may be in its style" {
@@ -216,12 +212,12 @@ test "a style that would move or reshape a stroke is refused" {
     ("translate", "5px"),
     ("offset-path", "ray(9deg)"),
   ])
-  expect complaint("<svg><path d='M0 0H5' style='{name}: {value}'/></svg>")
+  expect complaint(parse, "<svg><path d='M0 0H5' style='{name}: {value}'/></svg>")
     == "1:6 <path> has {name} in its style, which isn't supported"
   expect is_drawn("", "style='{name}: none'")
 }
 
-expect complaint("<svg><g transform='scale(2)' style='transform-box: fill-box'/></svg>")
+expect complaint(parse, "<svg><g transform='scale(2)' style='transform-box: fill-box'/></svg>")
   == "1:6 <g> has a transform-box, which isn't supported"
 
 test "an entity is refused wherever it could stand for part of the picture" {
@@ -234,7 +230,7 @@ test "an entity is refused wherever it could stand for part of the picture" {
     ("<title>&st0;</title><defs><g fill='&st0;'>&star;</g></defs>", false),
   ])
   declarations = "<!DOCTYPE svg [<!ENTITY st0 'a'><!ENTITY\tstar \"<circle r='1'/>\">]>"
-  answer = complaint("{declarations}<svg xmlns='&st0;'>{body}</svg>")
+  answer = complaint(parse, "{declarations}<svg xmlns='&st0;'>{body}</svg>")
   expect if is_refused {
     answer.ends_with("entity can't be read, so write it out")
   } else {
@@ -285,5 +281,6 @@ const scraps: List<Text> = [
 
 // The positions that the tokenizer finds are used to cut the text.
 test "jumbled markup is refused without a crash" (picks: List<u8>) {
-  expect complaint("<svg>" + picks.map(pick => scraps[Int(pick) % scraps.size]).join("")) != "none"
+  expect complaint(parse, "<svg>" + picks.map(pick => scraps[Int(pick) % scraps.size]).join(""))
+    != "none"
 }

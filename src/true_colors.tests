@@ -1,9 +1,9 @@
 // Paints generated pictures with the real main, and compares them with a slow model of the rules.
 import math { tau }
-import server/scenarios { run_command }
+import server/scenarios
+import ./commands { played, with_tool }
 import ./geometry { Point, Stroke, point }
 import ./hold { Hold }
-import ./main
 import ./player { Rgb, rgb }
 import ./samples
 import ./sketches { Scribble, Sketch, distance_from }
@@ -166,13 +166,10 @@ test "away from edges, a shape has its colors once its last stroke ends, and not
     moments.push((time, ends.map(end => end <= time)))
   }
 
-  scenarios.run(main.main, autostart: false, () => {
+  with_tool(() => {
     input = "<svg>{figures.map(figure => figure.written()).join("")}</svg>"
     options = "--paint --paper {paper.name} -t {tolerance} --hold {hold.time}"
-    run = run_command(options, input: input)
-    expect run.exit_code == 0
-
-    film = player.load(run.stdout)
+    film = played(options, input)
     for spot in 0..36 {
       p = point(F64(spot % 6) * 11.0 + 1.5, F64(spot / 6) * 11.0 + 3.7)
       if figures.any(figure => figure.has_edge_near(p)) { continue }

@@ -1,17 +1,15 @@
 // Measures how the wheels and the pen stand out from the paint and the paper that's under them.
 import colors { Color, rgb }
 import math { tau }
-import server/scenarios { run_command }
+import server/scenarios
 import ./animation { Style }
 import ./chain { Chain, Circle, Fit }
 import ./coloring { Coat, Coloring, Line }
+import ./commands { played, with_tool }
 import ./geometry { Point, direction, point }
-import ./main
 import ./painting { Painting, Pass }
 import ./player { Film, Rgb }
 import ./samples { Run }
-
-fn with_tool(scene: fn()) { scenarios.run(main.main, autostart: false, scene) }
 
 // This is WCAG's formula, with none of the code that chose the colors.
 fn contrast(a: Rgb, b: Rgb) -> F64 {
@@ -44,10 +42,7 @@ test "the wheels can be followed across a slate disk, all through the hold" with
   input = `<svg viewBox="0 0 100 100"><circle cx="50" cy="50" r="48" fill="#556677"/>`
     + `<path d="M30 70L50 25L70 70Z" fill="gold"/></svg>`
   with_tool(() => {
-    run = run_command("--paint --hold 5s -z 6", input: input)
-    expect run.exit_code == 0 and run.stderr.contains("2 strokes, 246 px of hops")
-
-    film = player.load(run.stdout)
+    film = played("--paint --hold 5s -z 6", input, "2 strokes, 246 px of hops")
     for time in [0.75, 0.83, 0.91, 0.99] {
       for arm in film.stage.arms[..3] {
         (hub, tip) = (arm.start_at(time), arm.end_at(time))
