@@ -1,7 +1,10 @@
 // Tests which rectangles are left out as backgrounds, and that the rest of the picture isn't
 // changed.
 import scan
+import server/scenarios { CommandResult, run_command }
+import ./commands { background_notice, clip_notice, expect_report, with_tool }
 import ./picture { Picture }
+import ./pictures { two_lines }
 import ./sketches { Sketch, stroke }
 
 const page = "viewBox='0 0 100 50'"
@@ -148,4 +151,33 @@ test "a percentage is refused anywhere else, or with no page" {
   }
 
   panic("expected a refusal")
+}
+
+test "a white rectangle behind the emblem is left out" with scenarios {
+  side = each("100", "100%")
+  body = "<rect width='{side}' height='{side}' fill='white'/>{two_lines}"
+  expect_report(body, "{background_notice}epicycles: 2 strokes, 600 px of hops")
+}
+
+test "a stroke keeps the frame" with scenarios {
+  body = "<rect width='100' height='100' fill='white' stroke='black'/>{two_lines}"
+  expect_report(body, "epicycles: 3 strokes,")
+}
+
+test "a clip or a mask on the background is mentioned, and changes nothing else" with scenarios {
+  rect = `<rect width="100" height="100" fill="navy"/>`
+  (options, cut) = each([
+    ("--paint", rect.replace("/>", ` clip-path="url(#c)"/>`)),
+    ("", `<g mask="url(#m)">` + rect + "</g>"),
+  ])
+  opening =
+    `<svg viewBox="0 0 100 100"><clipPath id="c"><circle cx="50" cy="50" r="45"/></clipPath>`
+      + `<mask id="m"><circle cx="50" cy="50" r="45" fill="white"/></mask>`
+  ending = `<path d="M30 70L50 25L70 70Z" fill="gold"/></svg>`
+  with_tool(() => {
+    plain = run_command(options, input: opening + rect + ending)
+    report = plain.stderr.trim_prefix(background_notice)
+    expect run_command(options, input: opening + cut + ending)
+      == CommandResult { stdout: plain.stdout, stderr: background_notice + clip_notice + report }
+  })
 }

@@ -1,7 +1,10 @@
 // Compares the reading of style sheets with a slow model of CSS, and with the same styles written
 // in other ways.
 import scan
+import server/scenarios
+import ./commands { expect_report, rule_notice }
 import ./picture
+import ./pictures { two_lines }
 
 // With so few words, a selector often matches.
 type Word = x | y
@@ -343,4 +346,44 @@ test "a comment or a string is still one beside a url(), or in what only looks l
   )
   expect outcome("<style>.k \{ background: {value}; transform: scale(2) }</style>{marked}")
     == outcome("<g transform='scale(2)'>{marked}</g>")
+}
+
+test "a layer that a class hides is left out" with scenarios {
+  body = `<style type="text/css">.st0{display:none;}.st1{display:inline;}`
+    + `.st2{fill:none;stroke:#000;}</style><g class="st0"><path class="st1 st2" d="M0 0L90 90"/></g>`
+    + `<path class="st2" d="M10 10H20"/><path class="st2" d="M10 15H20"/>`
+  expect_report(body, "epicycles: 2 strokes, 600 px of hops")
+}
+
+test "a line that only a class gives a stroke is drawn" with scenarios {
+  body = `<rect class="box" x="5" y="5" width="80" height="80"/><g fill="none" stroke="none">`
+    + `<path class="a" d="M10 10H20"/><path class="b" d="M10 12H20"/></g><defs><style>`
+    + `<![CDATA[ /* ink */ .a, g .b { stroke: black } .box { fill: none } ]]></style></defs>`
+  expect_report(body, "epicycles: 2 strokes, 240 px of hops")
+}
+
+test "a sheet's rules have CSS's priority" with scenarios {
+  body = `<style>#a{display:inline} .x{display:none} .y{visibility:hidden !important}`
+    + ` g.k > path{stroke:none}</style><g fill="none" stroke="black">`
+    + `<path id="a" class="x" d="M10 10H20"/><path class="x" display="inline" d="M10 30H20"/>`
+    + `<path class="x" style="display:inline" d="M10 11H20"/>`
+    + `<path class="y" style="visibility:visible" d="M10 40H20"/>`
+    + `<g class="k"><path d="M10 50H20"/></g></g>`
+  expect_report(body, "epicycles: 2 strokes, 120 px of hops")
+}
+
+test "a rule still applies after a url() that has a /* in it" with scenarios {
+  body = `<style>.b{background:url(img/*.png)} .a{display:none}</style>`
+    + `<circle cx="50" cy="50" r="9"/><circle class="a" cx="50" cy="50" r="40"/>`
+  expect_report(body, "epicycles: 1 stroke, 0 px of hops, 1 circle,")
+}
+
+test "a rule that's skipped is mentioned" with scenarios {
+  body = `<style>@media print { path { display: none } }</style>` + two_lines
+  expect_report(body, "{rule_notice}epicycles: 2 strokes, 600 px of hops")
+}
+
+test "a sheet for print is skipped, and that's mentioned" with scenarios {
+  body = `<style media="print">path{display:none}</style>` + two_lines
+  expect_report(body, "{rule_notice}epicycles: 2 strokes, 600 px of hops")
 }

@@ -1,5 +1,8 @@
 // Tests how a picture's colors, opacities and widths are read.
+import server/scenarios { run_command }
+import ./commands { refusal, with_tool }
 import ./picture
+import ./pictures { two_lines }
 
 fn of_shape(group: Str, shape: Str) -> Coloring {
   [only] = picture.parse("<svg><g {group}><circle r='1' {shape}/></g></svg>").colorings
@@ -121,4 +124,18 @@ test "each stroke knows its shape, and a background leaves only its fill" {
   expect found.owners == [0, 0, 1] and described(found.background) == "#000080 0.5"
   expect found.colorings.map(shape => "{shape.ink} {described(shape.fill)}")
     == ["#ff0000 #ff0000 0.5", "#0000ff none"]
+}
+
+const unpainted = `<path d="M0 90H90" fill="none" stroke="red" stroke-width="0"/>`
+  + `<g color="transparent"><circle cx="60" cy="60" r="20" fill="currentColor"/></g>`
+
+test "a shape that paints nothing is left out, with or without --paint" with scenarios {
+  options = each("", "--paint")
+  with_tool(() => {
+    run = run_command(options, input: "<svg>{two_lines}{unpainted}</svg>")
+    expect run.exit_code == 0 and run.stderr.starts_with("epicycles: 2 strokes, 600 px of hops")
+    expect run == run_command(options, input: "<svg>{two_lines}</svg>")
+    expect run_command(options, input: "<svg>{unpainted}</svg>")
+      == refusal("the picture has no strokes")
+  })
 }

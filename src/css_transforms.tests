@@ -1,8 +1,11 @@
 // Compares the transforms in styles and sheets with a model of what CSS says that they do.
 import math { tau }
 import scan
+import server/scenarios { run_command }
+import ./commands { refusal, with_tool }
 import ./geometry { Point, distance, point }
 import ./picture
+import ./player
 
 table Unit | per_turn: F64 {
   deg      | 360.0
@@ -173,4 +176,36 @@ test "a value that doesn't apply gets nothing refused" {
   expect_places("none !important; transform: rotate(45)", corners)
   expect_places("rotate(45); transform: none; transform: ", corners)
   expect picture.parse("<svg><g display='none' style='transform: rotate(45)'/></svg>").strokes == []
+}
+
+// Expects two lines that are half their length apart, and run this way.
+fn expect_parallel_lines(sheet: Str, lines: Str, way: Point) {
+  input = "<svg viewBox='0 0 100 100'>{sheet}<g fill='none' stroke='black'>{lines}</g></svg>"
+  with_tool(() => {
+    run = run_command("", input: input)
+    expect run.exit_code == 0 and run.stderr.starts_with("epicycles: 2 strokes, 600 px of hops")
+    for line in player.load(run.stdout).stage.ink() {
+      expect (line.end() - line.start()).dot(way).abs().is_near(600.0, 2.0)
+    }
+  })
+}
+
+test "a style's transform moves a line" with scenarios {
+  lines = `<path d="M0 0H10"/><path d="M0 0H10" style="transform:translate(0, 5px)"/>`
+  expect_parallel_lines("", lines, point(1.0, 0.0))
+}
+
+test "a sheet's transform turns a line, and replaces its attribute" with scenarios {
+  sheet = `<style>.b{transform:translateX(5px) ROTATE(.25turn)}</style>`
+  lines = `<path d="M0 0V10"/><path class="b" d="M0 0H10" transform="scale(9)"/>`
+  expect_parallel_lines(sheet, lines, point(0.0, 1.0))
+}
+
+test "a CSS transform that can't be read is refused, with where it is" with scenarios {
+  value = each("rotate(45)", "translate(50%, 0)")
+  with_tool(() => {
+    input = "<svg>\n  <rect width='30' height='30' style='transform:{value}'/></svg>"
+    expect run_command("", input: input)
+      == refusal("<rect> has a CSS transform that can't be read: `{value}`, on line 2, column 3")
+  })
 }

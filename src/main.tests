@@ -1,7 +1,6 @@
 // These tests run the real main on a simulated machine.
 import server/scenarios { CommandResult, read_file, run_command }
-import ./commands { refusal, with_tool }
-import ./geometry { Point, point }
+import ./commands { background_notice, clip_notice, refusal, rule_notice, with_tool }
 import ./pictures { emblem, letter_t, two_lines }
 import ./player
 import ./sketches { distance_from, stroke }
@@ -75,103 +74,6 @@ test "an SVG document is redrawn" with scenarios {
   })
 }
 
-// Expects a picture that's 100 units square to be drawn, with a report that begins like this.
-fn expect_report(body: Str, beginning: Str) {
-  with_tool(() => {
-    run = run_command("-t 9", input: "<svg viewBox='0 0 100 100'>{body}</svg>")
-    expect run.exit_code == 0 and run.stderr.starts_with(beginning)
-  })
-}
-
-test "a layer that a class hides is left out" with scenarios {
-  body = `<style type="text/css">.st0{display:none;}.st1{display:inline;}`
-    + `.st2{fill:none;stroke:#000;}</style><g class="st0"><path class="st1 st2" d="M0 0L90 90"/></g>`
-    + `<path class="st2" d="M10 10H20"/><path class="st2" d="M10 15H20"/>`
-  expect_report(body, "epicycles: 2 strokes, 600 px of hops")
-}
-
-test "a line that only a class gives a stroke is drawn" with scenarios {
-  body = `<rect class="box" x="5" y="5" width="80" height="80"/><g fill="none" stroke="none">`
-    + `<path class="a" d="M10 10H20"/><path class="b" d="M10 12H20"/></g><defs><style>`
-    + `<![CDATA[ /* ink */ .a, g .b { stroke: black } .box { fill: none } ]]></style></defs>`
-  expect_report(body, "epicycles: 2 strokes, 240 px of hops")
-}
-
-test "a sheet's rules have CSS's priority" with scenarios {
-  body = `<style>#a{display:inline} .x{display:none} .y{visibility:hidden !important}`
-    + ` g.k > path{stroke:none}</style><g fill="none" stroke="black">`
-    + `<path id="a" class="x" d="M10 10H20"/><path class="x" display="inline" d="M10 30H20"/>`
-    + `<path class="x" style="display:inline" d="M10 11H20"/>`
-    + `<path class="y" style="visibility:visible" d="M10 40H20"/>`
-    + `<g class="k"><path d="M10 50H20"/></g></g>`
-  expect_report(body, "epicycles: 2 strokes, 120 px of hops")
-}
-
-test "a rule still applies after a url() that has a /* in it" with scenarios {
-  body = `<style>.b{background:url(img/*.png)} .a{display:none}</style>`
-    + `<circle cx="50" cy="50" r="9"/><circle class="a" cx="50" cy="50" r="40"/>`
-  expect_report(body, "epicycles: 1 stroke, 0 px of hops, 1 circle,")
-}
-
-const rule_notice = "epicycles: some style rules are ignored, so check the drawing\n"
-
-test "a rule that's skipped is mentioned" with scenarios {
-  body = `<style>@media print { path { display: none } }</style>` + two_lines
-  expect_report(body, "{rule_notice}epicycles: 2 strokes, 600 px of hops")
-}
-
-test "a sheet for print is skipped, and that's mentioned" with scenarios {
-  body = `<style media="print">path{display:none}</style>` + two_lines
-  expect_report(body, "{rule_notice}epicycles: 2 strokes, 600 px of hops")
-}
-
-const unpainted = `<path d="M0 90H90" fill="none" stroke="red" stroke-width="0"/>`
-  + `<g color="transparent"><circle cx="60" cy="60" r="20" fill="currentColor"/></g>`
-
-test "a shape that paints nothing is left out, with or without --paint" with scenarios {
-  options = each("", "--paint")
-  with_tool(() => {
-    run = run_command(options, input: "<svg>{two_lines}{unpainted}</svg>")
-    expect run.exit_code == 0 and run.stderr.starts_with("epicycles: 2 strokes, 600 px of hops")
-    expect run == run_command(options, input: "<svg>{two_lines}</svg>")
-    expect run_command(options, input: "<svg>{unpainted}</svg>")
-      == refusal("the picture has no strokes")
-  })
-}
-
-const background_notice = "epicycles: left out a background rectangle\n"
-
-test "a white rectangle behind the emblem is left out" with scenarios {
-  side = each("100", "100%")
-  body = "<rect width='{side}' height='{side}' fill='white'/>{two_lines}"
-  expect_report(body, "{background_notice}epicycles: 2 strokes, 600 px of hops")
-}
-
-test "a stroke keeps the frame" with scenarios {
-  body = "<rect width='100' height='100' fill='white' stroke='black'/>{two_lines}"
-  expect_report(body, "epicycles: 3 strokes,")
-}
-
-const clip_notice = "epicycles: clips and masks are ignored, so what they hide is drawn\n"
-
-test "a clip or a mask on the background is mentioned, and changes nothing else" with scenarios {
-  rect = `<rect width="100" height="100" fill="navy"/>`
-  (options, cut) = each([
-    ("--paint", rect.replace("/>", ` clip-path="url(#c)"/>`)),
-    ("", `<g mask="url(#m)">` + rect + "</g>"),
-  ])
-  opening =
-    `<svg viewBox="0 0 100 100"><clipPath id="c"><circle cx="50" cy="50" r="45"/></clipPath>`
-      + `<mask id="m"><circle cx="50" cy="50" r="45" fill="white"/></mask>`
-  ending = `<path d="M30 70L50 25L70 70Z" fill="gold"/></svg>`
-  with_tool(() => {
-    plain = run_command(options, input: opening + rect + ending)
-    report = plain.stderr.trim_prefix(background_notice)
-    expect run_command(options, input: opening + cut + ending)
-      == CommandResult { stdout: plain.stdout, stderr: background_notice + clip_notice + report }
-  })
-}
-
 test "each notice comes once, in order, before the report or a failure" with scenarios {
   rect = "<rect width='100%' height='100%'/>"
   clipped = "<g mask='url(#m)'>{two_lines}{two_lines}</g>"
@@ -232,38 +134,6 @@ test "a lone dot needs no circles" with scenarios {
     expect run.exit_code == 0
     expect run.stderr
       == "epicycles: 1 stroke, 0 px of hops, 0 circles, within 0 px at all 2 samples\n"
-  })
-}
-
-// Expects two lines that are half their length apart, and run this way.
-fn expect_parallel_lines(sheet: Str, lines: Str, way: Point) {
-  input = "<svg viewBox='0 0 100 100'>{sheet}<g fill='none' stroke='black'>{lines}</g></svg>"
-  with_tool(() => {
-    run = run_command("", input: input)
-    expect run.exit_code == 0 and run.stderr.starts_with("epicycles: 2 strokes, 600 px of hops")
-    for line in player.load(run.stdout).stage.ink() {
-      expect (line.end() - line.start()).dot(way).abs().is_near(600.0, 2.0)
-    }
-  })
-}
-
-test "a style's transform moves a line" with scenarios {
-  lines = `<path d="M0 0H10"/><path d="M0 0H10" style="transform:translate(0, 5px)"/>`
-  expect_parallel_lines("", lines, point(1.0, 0.0))
-}
-
-test "a sheet's transform turns a line, and replaces its attribute" with scenarios {
-  sheet = `<style>.b{transform:translateX(5px) ROTATE(.25turn)}</style>`
-  lines = `<path d="M0 0V10"/><path class="b" d="M0 0H10" transform="scale(9)"/>`
-  expect_parallel_lines(sheet, lines, point(0.0, 1.0))
-}
-
-test "a CSS transform that can't be read is refused, with where it is" with scenarios {
-  value = each("rotate(45)", "translate(50%, 0)")
-  with_tool(() => {
-    input = "<svg>\n  <rect width='30' height='30' style='transform:{value}'/></svg>"
-    expect run_command("", input: input)
-      == refusal("<rect> has a CSS transform that can't be read: `{value}`, on line 2, column 3")
   })
 }
 
