@@ -2,6 +2,7 @@
 # A thousand strokes that each have a class of their own give the same animation as without, in
 # about as long.
 set -eu
+. "$(dirname "$0")/timing.sh"
 
 awk 'BEGIN {
   paint = "fill: none; stroke: black"
@@ -17,17 +18,8 @@ awk 'BEGIN {
   print "<style>" sheet "</style></svg>" > "classes.svg"
 }'
 
-# Prints the least of three runs' times in milliseconds, since other tests share the machine.
-best_time() {
-  for _ in 1 2 3; do
-    start=$(date +%s%N)
-    "$PROGRAM" "$1.svg" -o "$1.out" 2> "$1.report"
-    echo $((($(date +%s%N) - start) / 1000000))
-  done | sort -n | head -n 1
-}
-
-plain=$(best_time plain)
-classes=$(best_time classes)
+plain=$(best_time plain plain.svg)
+classes=$(best_time classes classes.svg)
 grep -q '1,000 strokes' classes.report
 cmp plain.out classes.out
 [ "$classes" -le $((3 * plain + 1000)) ] || { echo "$classes ms with classes, $plain without"; exit 1; }

@@ -1,6 +1,7 @@
 #!/bin/sh
 # A thousand colored shapes get the same report with paint as without, in about as long.
 set -eu
+. "$(dirname "$0")/timing.sh"
 
 awk 'BEGIN {
   print "<svg>"
@@ -11,19 +12,8 @@ awk 'BEGIN {
   print "</svg>"
 }' > picture.svg
 
-# Prints the least of three runs' times in milliseconds, since other tests share the machine.
-best_time() {
-  name=$1
-  shift
-  for _ in 1 2 3; do
-    start=$(date +%s%N)
-    "$PROGRAM" picture.svg --zoom 8 -o "$name.svg" "$@" 2> "$name.report"
-    echo $((($(date +%s%N) - start) / 1000000))
-  done | sort -n | head -n 1
-}
-
-plain=$(best_time plain)
-painted=$(best_time painted --paint)
+plain=$(best_time plain picture.svg --zoom 8)
+painted=$(best_time painted picture.svg --zoom 8 --paint)
 cmp plain.report painted.report
-test "$(grep -c "<path id='shape" painted.svg)" = 1000
+test "$(grep -c "<path id='shape" painted.out)" = 1000
 [ "$painted" -le $((2 * plain + 1000)) ] || { echo "$painted ms with paint, $plain without"; exit 1; }
