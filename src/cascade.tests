@@ -184,6 +184,16 @@ test "a sheet applies wherever it stands, and however it's written" {
   expect outcome(each(placed + kept + marked, kept + marked + placed)) == outcome(kept)
 }
 
+test "outside a transform, a comment joins what's around it, and any ! is important" {
+  sheet = each(
+    `li/**/ne./* a */k { display: none }`,
+    `.k { dis/**/play: no/**/ne }`,
+    `.k { display: none !ie; display: inline }`,
+    `.k { display: none; display: /* nothing */ }`,
+  )
+  expect outcome("<style>{sheet}</style>{kept}{marked}") == outcome(kept)
+}
+
 test "a sheet that doesn't name a shape leaves it as it is" {
   sheet = each(
     "<style/>",

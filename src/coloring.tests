@@ -1,6 +1,6 @@
 // Tests how a picture's colors, opacities and widths are read.
 import server/scenarios { run_command }
-import ./commands { refusal, with_tool }
+import ./commands { expect_report, refusal, with_tool }
 import ./picture
 import ./pictures { two_lines }
 
@@ -138,4 +138,11 @@ test "a shape that paints nothing is left out, with or without --paint" with sce
     expect run_command(options, input: "<svg>{unpainted}</svg>")
       == refusal("the picture has no strokes")
   })
+}
+
+test "a hidden circle and a <line> with only a fill are left out" with scenarios {
+  body = `<path d="M10 10H20M10 13H20" fill="none" stroke="black"/>`
+    + `<circle cx="60" cy="60" r="20" style="display: /* off */ none"/>`
+    + `<line x1="0" y1="90" x2="90" y2="90" fill="red"/>`
+  expect_report(body, "epicycles: 2 strokes, 360 px of hops")
 }

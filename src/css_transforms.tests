@@ -171,6 +171,10 @@ test "any other value is refused, alone or in a list" {
   }
 }
 
+test "a prefixed transform is ignored" {
+  expect_places("none; -webkit-transform: scale(2); -webkit-transform-origin: center", corners)
+}
+
 test "a value that doesn't apply gets nothing refused" {
   expect_places("rotate(45); transform: none", corners)
   expect_places("none !important; transform: rotate(45)", corners)

@@ -1,7 +1,7 @@
 // These tests run the real main on a simulated machine.
 import server/scenarios { CommandResult, read_file, run_command }
 import ./commands { background_notice, clip_notice, refusal, rule_notice, with_tool }
-import ./pictures { emblem, letter_t, two_lines }
+import ./pictures { document, emblem, letter_t, two_lines }
 import ./player
 import ./sketches { distance_from, stroke }
 
@@ -27,6 +27,18 @@ test "a file and standard input give the same animation, printed or saved" with 
     expect run_command("t.path -t 9 --loop-time 1m -o t.svg")
       == CommandResult { stderr: printed.stderr }
     expect read_file("t.svg") == printed.stdout
+  })
+}
+
+test "bare path data is saved, with only its report" with scenarios {
+  (input, report) = each([
+    ("M0 0H10 M0 4H10\n", "2 strokes, 480 px of hops"),
+    ("M5 5Z\n", "1 stroke, 0 px of hops, 0 circles, within 0 px at all 2 samples"),
+  ])
+  with_tool(() => {
+    run = run_command("-o out.svg", input: input)
+    expect run.exit_code == 0 and run.stdout == "" and run.stderr.starts_with("epicycles: {report}")
+    expect read_file("out.svg") is not none
   })
 }
 
@@ -146,6 +158,28 @@ test "a picture that can't be used is refused" with scenarios {
       == refusal("the picture's coordinates are too large to work with")
     expect run_command("t.path -o ./t.path") == refusal("--out would overwrite the picture")
     expect read_file("t.path") == letter_t
+  })
+}
+
+test "a run that fails leaves the picture as it was, and saves nothing" with scenarios {
+  text = two_lines + "\n  <text x='10' y='40'>Math Club</text>"
+  moved = `<rect width="30" height="30" style="transform:translate(5/**/px)"/>`
+  (body, out, exit_code, reason) = each([
+    (two_lines, "./a.svg", 2, "--out would overwrite the picture"),
+    (two_lines, "nowhere/out.svg", 3, "couldn't write the animation"),
+    (
+      text,
+      "out.svg",
+      2,
+      "<text> can't be drawn, so convert it to paths first, on line 2, column 3",
+    ),
+    (moved, "out.svg", 2, "<rect> has a CSS transform that can't be read: `translate(5 px)`"),
+  ])
+  with_tool(() => {
+    scenarios.write_file("a.svg", document(body))
+    run = run_command("a.svg -o {out}")
+    expect run.exit_code == exit_code and run.stdout == "" and run.stderr.contains(reason)
+    expect read_file("a.svg") == document(body) and read_file("out.svg") is none
   })
 }
 

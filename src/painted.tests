@@ -122,6 +122,15 @@ test "the warning comes once, after the others and before the report" with scena
   })
 }
 
+test "a hover rule, a background, a mask and a gradient get a warning each" with scenarios {
+  body = `<style>path:hover{stroke:red}</style><rect width="100" height="100" fill="navy"/>`
+    + `<g mask="url(#m)"><path d="M10 10H20M10 15H20" fill="none" stroke="url(#g)"/></g>`
+  warnings = commands.rule_notice + commands.background_notice + commands.clip_notice + warning
+  with_tool(
+    () => _ = played("--paint", document(body), "{warnings}epicycles: 2 strokes, 600 px of hops")
+  )
+}
+
 test "a background changes only the paper, and --paper replaces it" with scenarios {
   background = "<rect width='100' height='100' fill='red' fill-opacity='0.2'/>"
   with_tool(() => {
