@@ -1,6 +1,9 @@
 import colors
-import ./coloring { Coloring, Line }
-import ./geometry { distance }
+import math { tau }
+import ./chain { Chain, Circle }
+import ./coloring { Coat, Coloring, Line }
+import ./geometry { Stroke, distance }
+import ./painting { Pass }
 import ./player { Film, rgb }
 import ./samples { Samples }
 import ./sketches { Sketch, stroke }
@@ -178,9 +181,6 @@ test "the stage has room for circles that swing outside the picture" {
   expect player.load(render(fit, [], Style { loop_time: 1s })).view_box
     == [-125.0, -125.0, 250.0, 250.0]
 }
-
-expect [100.0, 0.00001, -0.000001, -2.5].map(value => number(value, 5))
-  == ["100", "0.00001", "0", "-2.5"]
 
 // The pen crosses a wide navy line in the first third of the loop, and then draws two gold ones.
 fn painted_film(paper: Str = "white", width: F64 = 40.0) -> Film {

@@ -1,0 +1,108 @@
+// Writes the ink, which appears at the pen's tip.
+import ../geometry { Point, Stroke }
+import ../painting { Pass, Patch }
+import ../palette
+import ../samples { Run }
+import ./text { ink_places, number, subpath }
+import ./timing { Timing, fade_times, guide_opacity }
+
+const ink_color = "#ffc857"
+
+// Above paint, the ink and the pen have an edge of this width on each side.
+pub const edge_width = 1.0
+
+// Returns the parts of the trace where the pen is down.
+pub fn lines(trace: [Point], runs: [Run]) -> List<Stroke> {
+  // There's one line for each run, with that run's samples and no others.
+  claim result.size == runs.size
+  claim every i, run in runs {
+    identical(result[i].points[..], trace[run.first..run.last + 1])
+  }
+
+  runs.map(run => Stroke { points: trace[run.first..run.last + 1] })
+}
+
+// The last loop's ink fades to a faint guide as the next begins, so nothing jumps at the seam.
+pub fn plain(lines: [Stroke], runs: [Run], timing: Timing) -> Text {
+  var paths = List<Text>(), reveals = List<Text>()
+  for i, line in lines {
+    paths.push("<path id='stroke{i}' d='{subpath(line)}'/>")
+    reveals.push(follow_pen(i, line, runs[i], timing))
+  }
+
+  """
+    <g id='drawing' stroke='{ink_color}'>
+    <g opacity='{guide_opacity}'>
+    <animate attributeName='opacity' values='1;1;{guide_opacity};{guide_opacity}' keyTimes='{fade_times}' {timing.attributes}/>
+    {paths.join("\n")}
+    </g>
+    {reveals.join("\n")}
+    </g>
+    """
+}
+
+// Each line is shown twice: first wider, as its own edge, and then in its shape's ink.
+pub fn edged(
+  lines: [Stroke],
+  runs: [Run],
+  passes: [Pass],
+  patches: [Patch],
+  timing: Timing,
+) -> Text {
+  var parts = List<Text>(), edges = List<Text>(), inks = List<Text>()
+  for i, line in lines {
+    patch = patches[passes[i].shape]
+    parts.push("<path id='stroke{i}' d='{subpath(line)}'/>")
+    parts.push(follow_pen(i, line, runs[i], timing, until: patch.finished_at))
+    edges.push("<use href='#line{i}' stroke='{palette.opposite(patch.coloring.ink)}'/>")
+    inks.push("<use href='#line{i}' stroke='{patch.coloring.ink}'/>")
+  }
+
+  """
+    {parts.join("\n")}
+    <g id='edges'>
+    {edges.join("\n")}
+    </g>
+    <g id='drawing'>
+    {inks.join("\n")}
+    </g>
+    """
+}
+
+// Shows a line as far as the pen has come, by sliding one long dash along it. It's hidden until the
+// pen lands, since even an empty dash would show its round cap. A line that gives way to paint is
+// hidden again from the sample `until`, and in a viewer that doesn't animate.
+fn follow_pen(id: Size, line: Stroke, run: Run, timing: Timing, until: Size? = none) -> Text {
+  var opening = "<use href='#stroke{id}'", states = "hidden;visible"
+  var changes = "0;{timing.moment_of(run.first)}"
+  if until is some(end) {
+    opening.add(" id='line{id}' visibility='hidden'")
+    states.add(";hidden")
+    changes.add(";{timing.moment_of(end)}")
+  }
+
+  landing = timing.switch(states, changes)
+
+  // The dash slides along the line as it's written, and rounding adds up over its many pieces.
+  written = Stroke { points: line.points.map(p => p.map(value => value.round_to(ink_places))) }
+
+  // A browser doesn't paint a dashed line that has no length.
+  if written.length() == 0.0 { return "{opening}>\n{landing}\n</use>" }
+
+  dash = written.length().ceil() + 1.0
+  var times: List<Text> = ["0"], offsets: List<Text> = ["{dash}"]
+  for i, drawn in written.distances() {
+    times.push(timing.moment_of(run.first + i))
+    offsets.push(number(dash - drawn, ink_places))
+  }
+
+  times.push("1")
+  offsets.push(offsets[offsets.size - 1])
+
+  """
+    {opening} stroke-dasharray='{dash}'>
+    {landing}
+    <animate attributeName='stroke-dashoffset' values='{offsets.join(";")}' keyTimes='{times.join(";")}' {timing.attributes}/>
+    </use>
+    """
+}
