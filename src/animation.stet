@@ -1,10 +1,11 @@
 // Writes the looping SVG. It's animated by SMIL and has no script, so it also plays in an <img>.
 import ./chain { Fit }
-import ./geometry { Bounds, Point, point }
-import ./painting { Painting, Patch }
-import ./palette
+import ./geometry { Bounds, Point, Stroke, point }
+import ./painting { Painting }
+import ./palette { Palette }
 import ./samples { Run }
 import ./svg/ink
+import ./svg/layers { Artwork }
 import ./svg/lens
 import ./svg/paint
 import ./svg/stage
@@ -30,7 +31,7 @@ pub fn render(fit: Fit, runs: [Run], style: Style) -> Text {
   }
 
   claim before wheels.joints(circles) { identical(circles, fit.chain.circles[..]) }
-  claim before wheels.write(kept, _, _, _) { identical(kept, fit.chain) }
+  claim before wheels.define(kept, _, _) { identical(kept, fit.chain) }
   claim wheels.joints returned _ and (lens.write returned _) == (style.zoom is not none)
 
   // Paint is made from that same ink, and takes the plain drawing's place just when it's asked for.
@@ -62,25 +63,20 @@ pub fn render(fit: Fit, runs: [Run], style: Style) -> Text {
 
   timing = Timing(style.loop_time, fit.trace.size)
 
-  scheme = if style.painting is some(painted) { palette.on(painted.paper) } else { palette.night }
-  is_painted = style.painting is not none
-
   // The loop ends where it began.
   closed_trace = fit.trace + [fit.trace[0]]
   lines = ink.lines(closed_trace, runs)
-  patches: List<Patch> = style.painting?.patches(runs, lines) else []
-  var frame = stage.frame(fit, patches), magnified = ""
-  artwork = if style.painting is some(painted) {
-    paint.write(patches, stage.paper(frame, scheme), timing)
-      + ink.edged(lines, runs, painted.passes, patches, timing)
-  } else {
-    ink.plain(lines, runs, timing)
+  scene = match style.painting {
+    none => plain_scene(fit, runs, lines, timing)
+    some(planned) => painted_scene(fit, runs, lines, planned, timing)
   }
 
+  shown = scene.artworks.flat_map(artwork => artwork.layers)
+  var frame = scene.frame, magnified = ""
   if style.zoom is some(zoom) {
     center = point(frame.high.x + lens.radius, ((frame.low.y + frame.high.y) / 2.0).round())
     frame = frame.union(Bounds.around(center, lens.radius + stage.margin))
-    magnified = lens.write(closed_trace, center, zoom, scheme, is_painted, timing)
+    magnified = lens.write(closed_trace, center, zoom, scene.scheme, shown, timing)
   }
 
   (width, height) = (frame.extent().x, frame.extent().y)
@@ -88,14 +84,47 @@ pub fn render(fit: Fit, runs: [Run], style: Style) -> Text {
     <svg xmlns='http://www.w3.org/2000/svg' viewBox='{pair(frame.low)} {width},{height}' fill='none' stroke-linecap='round' stroke-linejoin='round'>
     <title>A drawing by {fit.chain.circles.size.with_noun("circle", "circles")}</title>
     <defs>
-    {artwork}
-    {wheels.write(fit.chain, scheme, is_painted, timing)}
+    {scene.artworks.map(artwork => artwork.definition).join("\n")}
     </defs>
-    {stage.paper(frame, scheme)}
-    {stage.layers(scheme, is_painted, ink_width: 3.5, zoom: 1.0)}
+    {stage.paper(frame, scene.scheme.paper)}
+    {layers.on_stage(shown)}
     {magnified}</svg>
 
     """
+}
+
+// All that differs between a plain animation and a painted one. The artworks go from the bottom one
+// up, and `frame` is the stage that they need.
+data Scene { scheme: Palette, frame: Bounds, artworks: List<Artwork> }
+
+fn plain_scene(fit: Fit, runs: [Run], lines: [Stroke], timing: Timing) -> Scene {
+  scheme = palette.night
+  Scene {
+    scheme,
+    frame: stage.frame(fit, patches: []),
+    artworks: [ink.plain(lines, runs, timing), wheels.plain(fit.chain, scheme, timing)],
+  }
+}
+
+fn painted_scene(
+  fit: Fit,
+  runs: [Run],
+  lines: [Stroke],
+  planned: Painting,
+  timing: Timing,
+) -> Scene {
+  scheme = palette.on(planned.paper)
+  patches = planned.patches(runs, lines)
+  frame = stage.frame(fit, patches)
+  Scene {
+    scheme,
+    frame,
+    artworks: [
+      paint.write(patches, stage.paper(frame, scheme.paper), timing),
+      ink.edged(lines, runs, planned.passes, patches, timing),
+      wheels.edged(fit.chain, scheme, timing),
+    ],
+  }
 }
 
 spec fn is_closed_trace(trace: [Point], fit: Fit) -> Bool {

@@ -14,6 +14,9 @@ pub const night = Palette {
   pen: rgb(0xff, 0x5d, 0x73),
 }
 
+// With paint, each shape has its own ink instead.
+pub const night_ink = rgb(0xff, 0xc8, 0x57)
+
 pub fn on(paper: Color) -> Palette {
   Palette {
     paper,

@@ -3,10 +3,11 @@ import ../geometry { Point, Stroke }
 import ../painting { Pass, Patch }
 import ../palette
 import ../samples { Run }
+import ./layers { Artwork, Layer, Width }
 import ./text { ink_places, number, subpath }
 import ./timing { Timing, fade_times, guide_opacity }
 
-const ink_color = "#ffc857"
+const width = Width { on_stage: 3.5, in_lens: 7.0 }
 
 // Above paint, the ink and the pen have an edge of this width on each side.
 pub const edge_width = 1.0
@@ -23,15 +24,15 @@ pub fn lines(trace: [Point], runs: [Run]) -> List<Stroke> {
 }
 
 // The last loop's ink fades to a faint guide as the next begins, so nothing jumps at the seam.
-pub fn plain(lines: [Stroke], runs: [Run], timing: Timing) -> Text {
+pub fn plain(lines: [Stroke], runs: [Run], timing: Timing) -> Artwork {
   var paths = List<Text>(), reveals = List<Text>()
   for i, line in lines {
     paths.push("<path id='stroke{i}' d='{subpath(line)}'/>")
     reveals.push(follow_pen(i, line, runs[i], timing))
   }
 
-  """
-    <g id='drawing' stroke='{ink_color}'>
+  definition = """
+    <g id='drawing' stroke='{palette.night_ink}'>
     <g opacity='{guide_opacity}'>
     <animate attributeName='opacity' values='1;1;{guide_opacity};{guide_opacity}' keyTimes='{fade_times}' {timing.attributes}/>
     {paths.join("\n")}
@@ -39,16 +40,17 @@ pub fn plain(lines: [Stroke], runs: [Run], timing: Timing) -> Text {
     {reveals.join("\n")}
     </g>
     """
+  Artwork { definition, layers: [Layer { id: "drawing", width }] }
 }
 
-// Each line is shown twice: first wider, as its own edge, and then in its shape's ink.
+// Above paint, each line is shown twice: first wider, as its own edge, and then in its shape's ink.
 pub fn edged(
   lines: [Stroke],
   runs: [Run],
   passes: [Pass],
   patches: [Patch],
   timing: Timing,
-) -> Text {
+) -> Artwork {
   var parts = List<Text>(), edges = List<Text>(), inks = List<Text>()
   for i, line in lines {
     patch = patches[passes[i].shape]
@@ -58,7 +60,7 @@ pub fn edged(
     inks.push("<use href='#line{i}' stroke='{patch.coloring.ink}'/>")
   }
 
-  """
+  definition = """
     {parts.join("\n")}
     <g id='edges'>
     {edges.join("\n")}
@@ -67,6 +69,13 @@ pub fn edged(
     {inks.join("\n")}
     </g>
     """
+  Artwork {
+    definition,
+    layers: [
+      Layer { id: "edges", width: width.with_edges(edge_width) },
+      Layer { id: "drawing", width },
+    ],
+  }
 }
 
 // Shows a line as far as the pen has come, by sliding one long dash along it. It's hidden until the

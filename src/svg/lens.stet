@@ -1,19 +1,20 @@
 // Writes the magnified view.
 import ../geometry { Point }
 import ../palette { Palette }
-import ./stage
+import ./layers { Layer }
 import ./text { pair }
 import ./timing { Timing }
 
 pub const radius = 250.0
+const rim_width = 3.0
 
-// Shows the same drawing and wheels again, slid so that the pen stays at the lens's center.
+// Shows the stage's layers again, slid so that the pen stays at the lens's center.
 pub fn write(
   trace: [Point],
   center: Point,
   zoom: F64,
   scheme: Palette,
-  is_painted: Bool,
+  shown: [Layer],
   timing: Timing,
 ) -> Text {
   slides = trace.map(pen => pair(-pen))
@@ -23,9 +24,9 @@ pub fn write(
     <circle r='{radius}' fill='{scheme.glass}'/>
     <g clip-path='url(#lens)'><g id='zoom' transform='scale({zoom})'><g transform='translate({slides[0]})'>
     <animateTransform attributeName='transform' type='translate' values='{slides.join(";")}' {timing.attributes}/>
-    {stage.layers(scheme, is_painted, ink_width: 7.0, zoom: zoom)}
+    {layers.in_lens(shown, zoom)}
     </g></g></g>
-    <circle r='{radius}' stroke='{scheme.arm}' stroke-width='3'/>
+    <circle r='{radius}' stroke='{scheme.arm}' stroke-width='{rim_width}'/>
     </g>
 
     """

@@ -1,6 +1,7 @@
 // Writes the painted shapes.
 import ../coloring { Coat }
 import ../painting { Patch }
+import ./layers { Artwork, Layer }
 import ./text { number, subpath }
 import ./timing { Timing, fade_times, guide_opacity }
 
@@ -11,7 +12,7 @@ const paint_places = 5
 //
 // The last loop's painting lies over all that, on a sheet of its own, and fades as the next loop
 // begins. That sheet is also what's seen in a viewer that doesn't animate.
-pub fn write(patches: [Patch], sheet: Str, timing: Timing) -> Text {
+pub fn write(patches: [Patch], sheet: Str, timing: Timing) -> Artwork {
   var paths = List<Text>(), guides = List<Text>(), reveals = List<Text>()
   for i, patch in patches {
     times = "0;{timing.moment_of(patch.finished_at)}"
@@ -20,7 +21,7 @@ pub fn write(patches: [Patch], sheet: Str, timing: Timing) -> Text {
     reveals.push("<use href='#shape{i}'>{timing.switch("hidden;visible", times)}</use>")
   }
 
-  """
+  definition = """
     <g id='paint'>
     <g opacity='{guide_opacity}'>
     {guides.join("\n")}
@@ -32,8 +33,8 @@ pub fn write(patches: [Patch], sheet: Str, timing: Timing) -> Text {
     {paths.join("\n")}
     </g>
     </g>
-
     """
+  Artwork { definition, layers: [Layer { id: "paint" }] }
 }
 
 // No outline is closed, since that would put a line where the pen didn't go. A fill closes itself.

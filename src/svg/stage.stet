@@ -1,11 +1,10 @@
 // The paper, and the room that the drawing takes on it.
+import colors { Color }
 import math { tau }
 import ../chain { Fit }
 import ../geometry { Bounds, Stroke, direction }
 import ../painting { Patch }
-import ../palette { Palette }
-import ./ink { edge_width }
-import ./wheels { most_circles_shown, wheel_edge_width, wheel_width }
+import ./wheels { most_circles_shown }
 
 pub const margin = 24.0
 
@@ -36,24 +35,7 @@ pub fn frame(fit: Fit, patches: [Patch]) -> Bounds {
   }
 }
 
-pub fn paper(bounds: Bounds, scheme: Palette) -> Text {
+pub fn paper(bounds: Bounds, color: Color) -> Text {
   size = bounds.extent()
-  "<rect x='{bounds.low.x}' y='{bounds.low.y}' width='{size.x}' height='{size.y}' fill='{scheme.paper}'/>"
-}
-
-// Shows all that's on the paper. Only paint has widths of its own, so only those are magnified.
-pub fn layers(scheme: Palette, is_painted: Bool, ink_width: F64, zoom: F64) -> Text {
-  inked = "<use href='#drawing' stroke-width='{ink_width / zoom}'/>"
-  if not is_painted {
-    return "{inked}\n<use href='#wheels' stroke-width='{wheel_width / zoom}'/>"
-  }
-
-  (rim_edge, arm_edge) = (palette.opposite(scheme.rim), palette.opposite(scheme.arm))
-  """
-    <use href='#paint'/>
-    <use href='#edges' stroke-width='{(ink_width + 2.0 * edge_width) / zoom}'/>
-    {inked}
-    <use href='#wheels' stroke='{rim_edge}' color='{arm_edge}' stroke-width='{(wheel_width + 2.0 * wheel_edge_width) / zoom}'/>
-    <use href='#wheels' stroke='{scheme.rim}' color='{scheme.arm}' stroke-width='{wheel_width / zoom}'/>
-    """
+  "<rect x='{bounds.low.x}' y='{bounds.low.y}' width='{size.x}' height='{size.y}' fill='{color}'/>"
 }

@@ -2,20 +2,71 @@
 import colors { Color }
 import math
 import ../chain { Chain, Circle }
-import ../palette { Palette }
-import ./ink { edge_width }
+import ../palette { Palette, opposite }
+import ./ink
+import ./layers { Artwork, Layer, Width }
 import ./text { number }
 import ./timing { Timing }
 
-pub const wheel_width = 1.2
+const wheel_width = Width { on_stage: 1.2, in_lens: 1.2 }
 const pen_width = 7.0
 
 // A wheel's edges are finer, so that the emblem is still what one looks at.
-pub const wheel_edge_width = 0.8
+const wheel_edge_width = 0.8
 
 // Each circle that's shown needs a level of nesting, and many XML readers stop at 256. The circles
 // after these still turn and carry the pen, but have no rim or arm.
 pub const most_circles_shown = 200
+
+// On bare paper, the rims are half transparent, and nothing has an edge.
+pub fn plain(kept: Chain, scheme: Palette, timing: Timing) -> Artwork {
+  finish = Finish {
+    group_attributes: " stroke='{scheme.rim}'",
+    rim_attributes: " stroke-opacity='0.5'",
+    arm_color: "{scheme.arm}",
+    pen: [Dot { id: "pen", color: scheme.pen, width: pen_width }],
+  }
+
+  Artwork {
+    definition: define(kept, finish, timing),
+    layers: [Layer { id: "wheels", width: wheel_width }],
+  }
+}
+
+// Above paint, the wheels are opaque, and are shown twice: first wider, as their own edges. So
+// their definition has no colors, and each layer gives the rims its `stroke` and the arms its
+// `color`.
+pub fn edged(kept: Chain, scheme: Palette, timing: Timing) -> Artwork {
+  finish = Finish {
+    arm_color: "currentColor",
+    pen: [
+      Dot { id: "pen-edge", color: opposite(scheme.pen), width: pen_width + 2.0 * ink.edge_width },
+      Dot { id: "pen", color: scheme.pen, width: pen_width },
+    ],
+  }
+
+  Artwork {
+    definition: define(kept, finish, timing),
+    layers: [
+      colored(opposite(scheme.rim), opposite(scheme.arm), wheel_width.with_edges(wheel_edge_width)),
+      colored(scheme.rim, scheme.arm, wheel_width),
+    ],
+  }
+}
+
+fn colored(rim: Color, arm: Color, width: Width) -> Layer {
+  Layer { id: "wheels", attributes: " stroke='{rim}' color='{arm}'", width }
+}
+
+// What the wheels' definition says about their look. The pen's dots go from the bottom one up.
+data Finish {
+  group_attributes: Text = "",
+  rim_attributes: Text = "",
+  arm_color: Text,
+  pen: List<Dot>,
+}
+
+data Dot { id: Text, color: Color, width: F64 }
 
 // How a circle turns against the one that it rides on. Before any turning, all the arms lie along
 // the x axis, and this circle's center is at `hub`.
@@ -45,37 +96,27 @@ fn Joint.rotation_after(self, turns: Int) -> Text {
   "{number(@degrees + 360.0 * F64(turns), chain.places)} {number(@hub, chain.places)} 0"
 }
 
-// Above paint the wheels are opaque, and are shown twice: first wider, as their own edges. So they
-// have no colors here, and each <use> gives the rims its `stroke` and the arms its `color`.
-pub fn write(kept: Chain, scheme: Palette, is_painted: Bool, timing: Timing) -> Text {
-  rim_color: Text = if is_painted { "" } else { " stroke='{scheme.rim}'" }
-  rim_opacity = if is_painted { "" } else { " stroke-opacity='0.5'" }
-  arm_color: Text = if is_painted { "currentColor" } else { "{scheme.arm}" }
-
+fn define(kept: Chain, finish: Finish, timing: Timing) -> Text {
   center = "{number(kept.center.x, chain.places)} {number(kept.center.y, chain.places)}"
-  var svg = "<g id='wheels'{rim_color} transform='translate({center})'>\n"
+  var svg = "<g id='wheels'{finish.group_attributes} transform='translate({center})'>\n"
 
   all = joints(kept.circles)
   shown = min(all.size, most_circles_shown)
   for i, joint in all[..shown] {
     (hub, radius) = (number(joint.hub, chain.places), number(kept.circles[i].radius, chain.places))
     svg.add(open_turning_group([joint], timing))
-    svg.add("<circle cx='{hub}' r='{radius}'{rim_opacity}/>")
-    svg.add("<path d='M{hub},0h{radius}' stroke='{arm_color}'/>\n")
+    svg.add("<circle cx='{hub}' r='{radius}'{finish.rim_attributes}/>")
+    svg.add("<path d='M{hub},0h{radius}' stroke='{finish.arm_color}'/>\n")
   }
 
   svg.add(open_turning_group(all[shown..], timing))
   tip = math.sum_of(kept.circles, circle => circle.radius)
-  if is_painted {
-    svg.add(dot("pen-edge", tip, palette.opposite(scheme.pen), pen_width + 2.0 * edge_width))
-  }
-
-  svg.add(dot("pen", tip, scheme.pen, pen_width))
+  for dot in finish.pen { svg.add(dot.at(tip)) }
   svg + "</g>".repeat(shown + 2)
 }
 
-fn dot(id: Str, x: F64, color: Color, width: F64) -> Text {
-  "<path id='{id}' d='M{number(x, chain.places)},0 h0' stroke='{color}' stroke-width='{width}' vector-effect='non-scaling-stroke'/>\n"
+fn Dot.at(self, x: F64) -> Text {
+  "<path id='{@id}' d='M{number(x, chain.places)},0 h0' stroke='{@color}' stroke-width='{@width}' vector-effect='non-scaling-stroke'/>\n"
 }
 
 // The group's own `transform` is the opening pose, for viewers that don't animate. The first
