@@ -28,7 +28,8 @@ pub fn plain(lines: [Stroke], runs: [Run], timing: Timing) -> Artwork {
   var paths = List<Text>(), reveals = List<Text>()
   for i, line in lines {
     paths.push("<path id='stroke{i}' d='{subpath(line)}'/>")
-    reveals.push(follow_pen(i, line, runs[i], timing))
+    visibility = timing.switch("hidden;visible", [runs[i].first])
+    reveals.push(follow_pen("href='#stroke{i}'", visibility, line, runs[i], timing))
   }
 
   definition = """
@@ -55,7 +56,12 @@ pub fn edged(
   for i, line in lines {
     patch = patches[passes[i].shape]
     parts.push("<path id='stroke{i}' d='{subpath(line)}'/>")
-    parts.push(follow_pen(i, line, runs[i], timing, until: patch.finished_at))
+
+    // The line gives way to its shape's paint, so it's also hidden in a viewer that doesn't
+    // animate.
+    attributes = "href='#stroke{i}' id='line{i}' visibility='hidden'"
+    visibility = timing.switch("hidden;visible;hidden", [runs[i].first, patch.finished_at])
+    parts.push(follow_pen(attributes, visibility, line, runs[i], timing))
     edges.push("<use href='#line{i}' stroke='{palette.opposite(patch.coloring.ink)}'/>")
     inks.push("<use href='#line{i}' stroke='{patch.coloring.ink}'/>")
   }
@@ -78,25 +84,15 @@ pub fn edged(
   }
 }
 
-// Shows a line as far as the pen has come, by sliding one long dash along it. It's hidden until the
-// pen lands, since even an empty dash would show its round cap. A line that gives way to paint is
-// hidden again from the sample `until`, and in a viewer that doesn't animate.
-fn follow_pen(id: Size, line: Stroke, run: Run, timing: Timing, until: Size? = none) -> Text {
-  var opening = "<use href='#stroke{id}'", states = "hidden;visible"
-  var changes = "0;{timing.moment_of(run.first)}"
-  if until is some(end) {
-    opening.add(" id='line{id}' visibility='hidden'")
-    states.add(";hidden")
-    changes.add(";{timing.moment_of(end)}")
-  }
-
-  landing = timing.switch(states, changes)
-
+// Writes a <use> that shows a line as far as the pen has come, by sliding one long dash along it.
+// `visibility` has to hide it until the pen lands, since even an empty dash would show its round
+// cap.
+fn follow_pen(attributes: Str, visibility: Str, line: Stroke, run: Run, timing: Timing) -> Text {
   // The dash slides along the line as it's written, and rounding adds up over its many pieces.
   written = Stroke { points: line.points.map(p => p.map(value => value.round_to(ink_places))) }
 
   // A browser doesn't paint a dashed line that has no length.
-  if written.length() == 0.0 { return "{opening}>\n{landing}\n</use>" }
+  if written.length() == 0.0 { return "<use {attributes}>\n{visibility}\n</use>" }
 
   dash = written.length().ceil() + 1.0
   var times: List<Text> = ["0"], offsets: List<Text> = ["{dash}"]
@@ -109,8 +105,8 @@ fn follow_pen(id: Size, line: Stroke, run: Run, timing: Timing, until: Size? = n
   offsets.push(offsets[offsets.size - 1])
 
   """
-    {opening} stroke-dasharray='{dash}'>
-    {landing}
+    <use {attributes} stroke-dasharray='{dash}'>
+    {visibility}
     <animate attributeName='stroke-dashoffset' values='{offsets.join(";")}' keyTimes='{times.join(";")}' {timing.attributes}/>
     </use>
     """

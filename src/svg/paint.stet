@@ -15,10 +15,10 @@ const paint_places = 5
 pub fn write(patches: [Patch], sheet: Str, timing: Timing) -> Artwork {
   var paths = List<Text>(), guides = List<Text>(), reveals = List<Text>()
   for i, patch in patches {
-    times = "0;{timing.moment_of(patch.finished_at)}"
+    finished = [patch.finished_at]
     paths.push(painted_path(i, patch))
-    guides.push("<use href='#shape{i}'>{timing.switch("visible;hidden", times)}</use>")
-    reveals.push("<use href='#shape{i}'>{timing.switch("hidden;visible", times)}</use>")
+    guides.push("<use href='#shape{i}'>{timing.switch("visible;hidden", finished)}</use>")
+    reveals.push("<use href='#shape{i}'>{timing.switch("hidden;visible", finished)}</use>")
   }
 
   definition = """

@@ -20,6 +20,9 @@ pub fn Timing.moment_of(self, sample: Int) -> Text {
   number(F64(sample) / F64(@sample_count), time_places)
 }
 
-pub fn Timing.switch(self, states: Str, times: Str) -> Text {
-  "<animate attributeName='visibility' calcMode='discrete' values='{states}' keyTimes='{times}' {@attributes}/>"
+// Steps through these visibilities. The first holds as the loop begins, and each of the others from
+// one of these samples.
+pub fn Timing.switch(self, states: Str, changes: [Size]) -> Text {
+  times = changes.map(sample => @moment_of(sample)).join(";")
+  "<animate attributeName='visibility' calcMode='discrete' values='{states}' keyTimes='0;{times}' {@attributes}/>"
 }
