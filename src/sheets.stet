@@ -1,9 +1,7 @@
 // Gathers a document's style sheets, and finds the declarations that they give an element.
 import html { Tag }
-import html/css_syntax
-import ./css_text
+import ./css { Declaration, Rule }
 import ./selectors { Mark, Selector }
-import ./styles { Declaration }
 import ./xml_tokens { Span, local_name }
 
 // All of a document's sheets, as one.
@@ -21,7 +19,11 @@ data Entry { selector: Selector, specificity: (Int, Int, Int), block: Size }
 
 pub fn gather(spans: [Span]) -> Sheet {
   var sheet = Sheet { has_skipped_rules: spans.any(is_skipped_sheet) }
-  for css in style_texts(spans) { sheet.add(css) }
+  for statement in style_texts(spans).flat_map(css.parse_sheet) {
+    is_added = statement is some(rule) and sheet.add(rule)
+    if not is_added { sheet.has_skipped_rules = true }
+  }
+
   sheet
 }
 
@@ -63,34 +65,11 @@ fn style_texts(spans: [Span]) -> List<Text> {
   texts
 }
 
-const statement_ends = ascii_set("\{;")
-
-fn Sheet.add(edit self, text: Str) {
-  css = css_text.simplify(text)
-  var rest = css_text.skip_blank(css)
-  while not rest.is_empty() {
-    // A rule such as @import has no block. A block that's left open ends with the sheet.
-    end = css_syntax.find_outside(rest, if rest.starts_with("@") { statement_ends } else { "\{" })
-    if rest.get(end) is some('{') {
-      (block, after) = css_syntax.cut_outside(rest[end + 1..], "}")
-      if not @add_rule(rest[..end], block) { @has_skipped_rules = true }
-      rest = css_text.skip_blank(after else "")
-    } else {
-      @has_skipped_rules = true
-      rest = css_text.skip_blank(rest[end..].trim_prefix(";"))
-    }
-  }
-}
-
-// Returns false, and adds none of it, if the rule has a selector that isn't read or a rule inside
-// it.
-fn Sheet.add_rule(edit self, heading: Str, block: Str) -> Bool {
-  bare = css_syntax.strip_comments(heading)
-  written = bare.split(',').list()
+// Returns false, and adds none of it, if the rule has a selector that isn't read.
+fn Sheet.add(edit self, rule: Rule) -> Bool {
+  written = rule.selectors.split(',').list()
   parsed = written.filter_map(selectors.parse)
-  if parsed.size < written.size or css_syntax.find_outside(block, "\{") < block.size {
-    return false
-  }
+  if parsed.size < written.size { return false }
 
   for selector in take parsed {
     rarest = selector.subject().min_by(mark => @entries.get(mark)?.size else 0)
@@ -99,7 +78,7 @@ fn Sheet.add_rule(edit self, heading: Str, block: Str) -> Bool {
     @entries.get_or_insert(key, []).push(entry)
   }
 
-  @blocks.push(styles.parse_declarations(block))
+  @blocks.push(rule.declarations)
   true
 }
 

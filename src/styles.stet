@@ -1,44 +1,16 @@
 // Reads an element's CSS properties, and says whether it can be seen, and in what colors.
 import colors { Color }
 import html { Tag }
-import html/css_syntax
 import ./coloring { Coat, Coloring, Line }
-import ./css_text
+import ./css { Declaration }
 
 // An element, with the CSS declarations that apply to it. Of two that are equally important, the
 // later one wins.
 pub data Element { tag: Tag, declarations: List<Declaration> }
 
-pub data Declaration { name: Text, value: Text, is_important: Bool }
-
 // An element's own style comes after the sheets'.
 pub fn Element.new(tag: Tag, from_sheets: [Declaration] = []) -> Element {
-  Element { tag, declarations: from_sheets + parse_declarations(tag.get("style") else "") }
-}
-
-pub fn parse_declarations(style: Str) -> List<Declaration> {
-  css = css_text.simplify(style)
-  css_syntax.split_outside(css, ";").filter_map(parse_declaration)
-}
-
-fn parse_declaration(text: Str) -> Declaration? {
-  (label, some(rest)) = text.cut(':') else return none
-  name: Text = css_syntax.strip_comments(label).trim().lower_ascii()
-
-  // A transform keeps its mistakes, such as "5/**/px" or "!ie", so that it's refused for them.
-  is_strict = name == "transform"
-  body = if is_strict {
-    rest.replace(css_text.empty_comment, " ")
-  } else {
-    css_syntax.strip_comments(rest)
-  }
-
-  if body.is_blank() { return none }
-
-  (value, priority) = css_syntax.cut_outside(body, "!")
-  is_important =
-    priority is some(word) and (not is_strict or word.trim().equals_no_case_ascii("important"))
-  Declaration { name, value: if is_important { value.trim() } else { body.trim() }, is_important }
+  Element { tag, declarations: from_sheets + css.parse_style(tag.get("style") else "") }
 }
 
 // Returns whether an element hides itself and all that's in it, whatever its children say.
