@@ -1,8 +1,8 @@
 // The part of a picture that a viewer shows.
 import scan
+import ./elements { Element }
 import ./geometry { Point, Stroke, point }
 import ./numbers
-import ./styles { Element, property }
 import ./transforms { Transform }
 
 // The root's own transform moves the page along with all that's on it.
@@ -31,7 +31,7 @@ fn view_box(root: Element) -> List<F64> {
 }
 
 fn side(root: Element, name: Str) -> F64? {
-  pixels = try (try property(root, name)).trim_suffix("px").to_float()
+  pixels = try (try root.own_value(name)).trim_suffix("px").to_float()
   if pixels > 0.0 { pixels } else { none }
 }
 

@@ -1,13 +1,14 @@
 // Reads a picture's strokes and colors from an SVG document, or from bare path data.
 import scan
 import ./coloring { Coat, Coloring }
+import ./elements { Element }
 import ./geometry { Stroke }
 import ./page { Page }
 import ./path_data
 import ./selectors { Mark }
 import ./shapes { Unreadable }
 import ./sheets
-import ./styles { Element, Look, property }
+import ./styles { Look }
 import ./transforms { Transform }
 import ./xml_tokens { local_name }
 
@@ -193,7 +194,7 @@ fn enter(parent: Scope, element: Element, edit shown: List<Shape>) -> Scope {
   hidden = Scope { name: element.tag.name, draws_children: false }
   if not parent.draws_children or styles.hides_all(element) { return hidden }
 
-  if styles.unread_geometry(element) is some(name) {
+  if element.unread_geometry() is some(name) {
     fail Unreadable { message: "has {name} in its style, which isn't supported" }
   }
 
@@ -229,20 +230,18 @@ fn enter(parent: Scope, element: Element, edit shown: List<Shape>) -> Scope {
 }
 
 fn own_transform(element: Element) -> Transform {
-  in_css = styles.declared(element, "transform")
-  text = in_css else property(element, "transform") else return Transform {}
+  written = element.written_transform() else return Transform {}
   for name in ["transform-origin", "transform-box"] {
-    if property(element, name) is not none {
+    if element.own_value(name) is not none {
       fail Unreadable { message: "has a {name}, which isn't supported" }
     }
   }
 
-  if in_css is not none {
-    return transforms.parse_css(text)
+  match written {
+    :in_css(text) => transforms.parse_css(text)
       else fail Unreadable { message: "has a CSS transform that can't be read: `{text}`" }
-  }
-
-  transforms.parse(text) catch e {
-    fail Unreadable { message: "has a mistake in its transform: {e.message}" }
+    :in_attribute(text) => transforms.parse(text) catch e {
+      fail Unreadable { message: "has a mistake in its transform: {e.message}" }
+    }
   }
 }

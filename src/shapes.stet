@@ -1,9 +1,9 @@
 // Turns one SVG element into the strokes of its outline.
 import scan
+import ./elements { Element }
 import ./geometry { Stroke }
 import ./page { Page }
 import ./path_data
-import ./styles { Element }
 import ./xml_tokens { local_name }
 
 // What's wrong with an element. The message reads on from the element's name.
@@ -87,7 +87,7 @@ fn length(element: Element, attribute: Str, whole: F64? = none) -> F64 {
 }
 
 fn given_length(element: Element, attribute: Str, whole: F64? = none) -> F64? {
-  text = try styles.property(element, attribute)
+  text = try element.own_value(attribute)
   if text == "auto" { return none }
 
   if whole is some(size) and text.strip_suffix("%")?.to_float() is some(percent) {

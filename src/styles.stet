@@ -1,26 +1,17 @@
-// Reads an element's CSS properties, and says whether it can be seen, and in what colors.
+// Works out whether an element can be seen, and in what colors.
 import colors { Color }
-import html { Tag }
 import ./coloring { Coat, Coloring, Line }
-import ./css { Declaration }
-
-// An element, with the CSS declarations that apply to it. Of two that are equally important, the
-// later one wins.
-pub data Element { tag: Tag, declarations: List<Declaration> }
-
-// An element's own style comes after the sheets'.
-pub fn Element.new(tag: Tag, from_sheets: [Declaration] = []) -> Element {
-  Element { tag, declarations: from_sheets + css.parse_style(tag.get("style") else "") }
-}
+import ./elements { Element }
 
 // Returns whether an element hides itself and all that's in it, whatever its children say.
 pub fn hides_all(element: Element) -> Bool {
-  keyword(element, "display") is some("none") or opacity(element, "opacity") == some(0.0)
+  element.own_value_in_lowercase("display") is some("none")
+    or opacity(element, "opacity") == some(0.0)
 }
 
 pub fn has_clip_or_mask(element: Element) -> Bool {
   ["clip-path", "mask", "mask-image"].any(name => {
-    keyword(element, name) is some(value) and value is not "none" | "initial"
+    element.own_value_in_lowercase(name) is some(value) and value is not "none" | "initial"
   })
 }
 
@@ -42,27 +33,27 @@ pub data Paint { source: Source, opacity: F64 = 1.0 }
 pub type Source = nothing | solid(Color) | current_color | unreadable
 
 pub fn Look.inherited_by(self, element: Element) -> Look {
-  inherits_opacity = written(element, "opacity")?.lower_ascii() is some("inherit")
+  inherits_opacity = element.says_inherit("opacity")
   own_opacity = if inherits_opacity { @own_opacity } else { opacity(element, "opacity") else 1.0 }
   Look {
-    is_visible: match keyword(element, "visibility") {
+    is_visible: match element.own_value_in_lowercase("visibility") {
       some("visible" | "initial") => true
       some("hidden" | "collapse") => false
       else => @is_visible
     },
-    color: match keyword(element, "color") {
+    color: match element.own_value_in_lowercase("color") {
       none | some("currentcolor") => @color
       some("initial") => coloring.black
       some(color) => colors.parse(color)
     },
     fill: @fill.inherited_by(element, "fill"),
     stroke: @stroke.inherited_by(element, "stroke"),
-    stroke_width: match keyword(element, "stroke-width") {
+    stroke_width: match element.own_value_in_lowercase("stroke-width") {
       none => @stroke_width
       some("initial") => 1.0
       some(width) => parse_width(width)
     },
-    is_even_odd: match keyword(element, "fill-rule") {
+    is_even_odd: match element.own_value_in_lowercase("fill-rule") {
       some("evenodd") => true
       some("nonzero" | "initial") => false
       else => @is_even_odd
@@ -74,7 +65,7 @@ pub fn Look.inherited_by(self, element: Element) -> Look {
 
 fn Paint.inherited_by(self, element: Element, name: Str) -> Paint {
   Paint {
-    source: match keyword(element, name) {
+    source: match element.own_value_in_lowercase(name) {
       none => @source
       some("initial") if name == "fill" => :solid(coloring.black)
       some("none" | "initial") => :nothing
@@ -97,7 +88,7 @@ fn parse_width(text: Str) -> F64? {
 
 // As in CSS, an opacity is kept from 0 to 1. One that can't be read counts as 1.
 fn opacity(element: Element, name: Str) -> F64? {
-  text = try property(element, name)
+  text = try element.own_value(name)
   amount = text.trim_suffix("%").to_float() else return 1.0
   (if text.ends_with("%") { amount / 100.0 } else { amount }).clamp(0.0, 1.0)
 }
@@ -133,34 +124,4 @@ fn Look.coat(self, paint: Paint) -> Coat? {
   if not (strength > 0.0) { return none }
 
   Coat { color: color.with_alpha(255), opacity: strength, is_guess: found is none }
-}
-
-// Returns the name of a property that would move or reshape the element in a way that isn't read.
-pub fn unread_geometry(element: Element) -> Text? {
-  for name in ["d", "rotate", "scale", "translate", "offset-path"] {
-    if declared(element, name) is some(value) and value != "none" { return name }
-  }
-
-  none
-}
-
-// This is none if the element leaves the property to its parent, or to SVG's default.
-pub fn property(element: Element, name: Str) -> Text? {
-  value = try written(element, name)
-  if value.lower_ascii() is "" | "inherit" | "unset" | "revert" { none } else { value }
-}
-
-// A declaration wins over an attribute.
-fn written(element: Element, name: Str) -> Text? {
-  value: Text = declared(element, name) else (try element.tag.get(name)).trim()
-  value
-}
-
-// Returns a property in lowercase.
-fn keyword(element: Element, name: Str) -> Text? { (try property(element, name)).lower_ascii() }
-
-// Returns the last value that's important, or else the last of all.
-pub fn declared(element: Element, name: Str) -> Text? {
-  important = element.declarations.last_where(each => each.name == name and each.is_important)
-  (important else element.declarations.last_where(each => each.name == name))?.value
 }
