@@ -5,7 +5,7 @@ import ./elements { Element }
 import ./geometry { Stroke }
 import ./page { Page }
 import ./path_data
-import ./selectors { Mark }
+import ./selectors { Ancestor, Mark }
 import ./shapes { Unreadable }
 import ./sheets
 import ./styles { Look }
@@ -112,12 +112,17 @@ fn owners(drawn: [Shape]) -> List<Size> {
 // An element that's open, with what its children inherit.
 data Scope {
   name: Text = "",
+  marks: Set<Mark> = Set(),
   transform: Transform = Transform {},
   draws_children: Bool = true,
   is_sheet: Bool = false,
   look: Look = Look {},
   is_clipped: Bool = false,
   page: Page? = none,
+}
+
+Scope is Ancestor {
+  fn has_mark(self, mark: Str) -> Bool { @marks.has(mark) }
 }
 
 fn parse_document(text: Str) -> Picture {
@@ -135,7 +140,7 @@ fn parse_document(text: Str) -> Picture {
   spans = xml_tokens.split(text)
   sheet = sheets.gather(spans)
   document = Scope {}
-  var open = List<Scope>(), path = List<Set<Mark>>(), shown = List<Shape>()
+  var open = List<Scope>(), shown = List<Shape>()
   for span in spans {
     (offset, parent) = (span.offset, open.last() else document)
     is_read = parent.draws_children or parent.is_sheet
@@ -145,15 +150,14 @@ fn parse_document(text: Str) -> Picture {
 
     match span.token {
       :start(tag) => {
-        path.truncate(open.size)
-        path.push(sheets.marks(span.written_name(), tag))
-        element = Element(tag, sheet.declarations_for(path))
+        marks = sheets.marks(span.written_name(), tag)
+        element = Element(tag, sheet.declarations_for(marks, open))
         scope = enter(parent, element, edit shown) catch Unreadable(e) {
           fail source.error_at(offset, "<{tag.name}> {e.message}")
         }
 
         if not tag.is_self_closing {
-          open.push(Scope { ..scope, is_sheet: sheets.is_applied(tag) })
+          open.push(Scope { ..scope, marks, is_sheet: sheets.is_applied(tag) })
         }
       }
       :end(name) => {

@@ -66,13 +66,20 @@ pub fn Selector.specificity(self) -> (Int, Int, Int) {
   (ids, classes, marks.size - ids - classes)
 }
 
-// The path has the marks of each element, from the root down to the one in question.
-pub fn Selector.selects(self, path: [Set<Mark>]) -> Bool {
-  var rest = path
-  for i, run in reverse @runs {
+// An element that's around the one in question.
+pub trait Ancestor { has_mark(self, mark: Str) -> Bool }
+
+// The element has these marks, and its ancestors go from the root down to its parent.
+pub fn Selector.selects<T: Ancestor>(self, marks: Set<Mark>, ancestors: [T]) -> Bool {
+  last = @runs[@runs.size - 1]
+  (parents, subject) = (last[..last.size - 1], last[last.size - 1])
+  if not subject.all(mark => marks.has(mark)) or not ends_with(ancestors, parents) { return false }
+
+  var rest = ancestors[..ancestors.size - parents.size]
+  for run in reverse @runs[..@runs.size - 1] {
     // The nearest place that fits leaves the most room for the other runs, so no other is tried.
     while not ends_with(rest, run) {
-      if i == @runs.size - 1 or rest.is_empty() { return false }
+      if rest.is_empty() { return false }
       rest = rest[..rest.size - 1]
     }
 
@@ -82,11 +89,11 @@ pub fn Selector.selects(self, path: [Set<Mark>]) -> Bool {
   true
 }
 
-fn ends_with(path: [Set<Mark>], run: [Compound]) -> Bool {
-  if run.size > path.size { return false }
+fn ends_with<T: Ancestor>(ancestors: [T], run: [Compound]) -> Bool {
+  if run.size > ancestors.size { return false }
 
-  for i, marks in path.last_items(run.size) {
-    if not run[i].all(mark => marks.has(mark)) { return false }
+  for i, ancestor in ancestors.last_items(run.size) {
+    if not run[i].all(mark => ancestor.has_mark(mark)) { return false }
   }
 
   true

@@ -1,7 +1,7 @@
 // Gathers a document's style sheets, and finds the declarations that they give an element.
 import html { Tag }
 import ./css { Declaration, Rule }
-import ./selectors { Mark, Selector }
+import ./selectors { Ancestor, Mark, Selector }
 import ./xml_tokens { Span, local_name }
 
 // All of a document's sheets, as one.
@@ -92,14 +92,16 @@ pub fn marks(written_name: Str, tag: Tag) -> Set<Mark> {
   found
 }
 
-// Returns the declarations for the path's last element, from the weakest rule to the strongest.
-pub fn Sheet.declarations_for(self, path: [Set<Mark>]) -> List<Declaration> {
-  require path.size > 0
-
+// Returns the declarations for an element with these marks, from the weakest rule to the strongest.
+pub fn Sheet.declarations_for<T: Ancestor>(
+  self,
+  own: Set<Mark>,
+  ancestors: [T],
+) -> List<Declaration> {
   var matches = List<((Int, Int, Int), Size)>()
-  for mark in path[path.size - 1] {
+  for mark in own {
     for entry in @entries.get(mark) else continue {
-      if entry.selector.selects(path) { matches.push((entry.specificity, entry.block)) }
+      if entry.selector.selects(own, ancestors) { matches.push((entry.specificity, entry.block)) }
     }
   }
 
