@@ -5,11 +5,10 @@ import ./elements { Element }
 import ./geometry { Stroke }
 import ./page { Page }
 import ./path_data
+import ./scopes { Scope }
 import ./selectors { Ancestor, Mark }
 import ./shapes { Unreadable }
 import ./sheets
-import ./styles { Look }
-import ./transforms { Transform }
 import ./xml_tokens { local_name }
 
 pub data Picture {
@@ -109,19 +108,10 @@ fn owners(drawn: [Shape]) -> List<Size> {
   found
 }
 
-// An element that's open, with what its children inherit.
-data Scope {
-  name: Text = "",
-  marks: Set<Mark> = Set(),
-  transform: Transform = Transform {},
-  draws_children: Bool = true,
-  is_sheet: Bool = false,
-  look: Look = Look {},
-  is_clipped: Bool = false,
-  page: Page? = none,
-}
+// An element whose end tag is still to come. It has a scope if its children are drawn.
+data OpenElement { name: Text, marks: Set<Mark>, scope: Scope?, is_sheet: Bool }
 
-Scope is Ancestor {
+OpenElement is Ancestor {
   fn has_mark(self, mark: Str) -> Bool { @marks.has(mark) }
 }
 
@@ -139,11 +129,10 @@ fn parse_document(text: Str) -> Picture {
   entities = declared_entities(text)
   spans = xml_tokens.split(text)
   sheet = sheets.gather(spans)
-  document = Scope {}
-  var open = List<Scope>(), shown = List<Shape>()
+  var open = List<OpenElement>(), shown = List<Shape>()
   for span in spans {
-    (offset, parent) = (span.offset, open.last() else document)
-    is_read = parent.draws_children or parent.is_sheet
+    offset = span.offset
+    is_read = open.last().map(parent => parent.scope is not none or parent.is_sheet) else true
     if is_read and span.token is :start(_) | :text and uses_entity(span.source, entities) {
       fail source.error_at(offset, "an XML entity can't be read, so write it out")
     }
@@ -152,12 +141,19 @@ fn parse_document(text: Str) -> Picture {
       :start(tag) => {
         marks = sheets.marks(span.written_name(), tag)
         element = Element(tag, sheet.declarations_for(marks, open))
-        scope = enter(parent, element, edit shown) catch Unreadable(e) {
+        role = role_of(element, open) catch Unreadable(e) {
           fail source.error_at(offset, "<{tag.name}> {e.message}")
         }
 
+        var scope: Scope? = none
+        match take role {
+          :group(inner) => scope = inner
+          :shape(shape) => shown.push(shape)
+          :nothing => {}
+        }
+
         if not tag.is_self_closing {
-          open.push(Scope { ..scope, marks, is_sheet: sheets.is_applied(tag) })
+          open.push(OpenElement { name: tag.name, marks, scope, is_sheet: sheets.is_applied(tag) })
         }
       }
       :end(name) => {
@@ -167,7 +163,7 @@ fn parse_document(text: Str) -> Picture {
     }
   }
 
-  if open.last() is some(scope) { fail source.error_at(text.size, "expected </{scope.name}>") }
+  if open.last() is some(last) { fail source.error_at(text.size, "expected </{last.name}>") }
   compose(shown, sheet.has_skipped_rules)
 }
 
@@ -189,63 +185,35 @@ fn uses_entity(markup: Str, names: Set<Text>) -> Bool {
   })
 }
 
-// Adds an element to `shown`, if it's a shape that shows.
-fn enter(parent: Scope, element: Element, edit shown: List<Shape>) -> Scope {
-  is_root = parent.name == ""
-  kind = local_name(element.tag.name)
-  if is_root and kind != "svg" { fail Unreadable { message: "isn't inside an <svg>" } }
+// What an element is to the picture. Only a group's children are drawn.
+type Role = group(Scope) | shape(Shape) | nothing
 
-  hidden = Scope { name: element.tag.name, draws_children: false }
-  if not parent.draws_children or styles.hides_all(element) { return hidden }
+fn role_of(element: Element, ancestors: [OpenElement]) -> Role {
+  parent = ancestors.last() else return root_role(element)
+  scope = parent.scope?.inherited_by(element) else return :nothing
+  if local_name(element.tag.name) is "g" | "a" { return :group(scope) }
 
-  if element.unread_geometry() is some(name) {
-    fail Unreadable { message: "has {name} in its style, which isn't supported" }
-  }
-
-  transform = own_transform(element)
-  if transform.is_flat() { return hidden }
-
-  scope = Scope {
-    name: element.tag.name,
-    transform: parent.transform.after(transform),
-    draws_children: is_root or kind is "g" | "a",
-    look: parent.look.inherited_by(element),
-    is_clipped: parent.is_clipped or styles.has_clip_or_mask(element),
-    page: if is_root { Page.of(element, transform) } else { parent.page },
-  }
-
-  if scope.draws_children { return scope }
-
-  // SVG never fills a <line>, though the pen's trace of one may have an inside.
-  var look = copy scope.look
-  if kind == "line" { look.fill.source = :nothing }
-
-  outline = shapes.outline(element, scope.page)
-  if look.coloring(scope.transform.mean_scale()) is some(colored) and not outline.is_empty() {
-    strokes = outline.map(line => Stroke { points: line.points.map(p => scope.transform.apply(p)) })
-    fills_page = shapes.is_square_cornered(element)
-      and colored.line is none
-      and scope.page is some(page)
-      and page.is_covered_by(strokes[0])
-    shown.push(Shape { strokes, coloring: colored, is_clipped: scope.is_clipped, fills_page })
-  }
-
-  scope
+  :shape(Shape.of(element, scope) else return :nothing)
 }
 
-fn own_transform(element: Element) -> Transform {
-  written = element.written_transform() else return Transform {}
-  for name in ["transform-origin", "transform-box"] {
-    if element.own_value(name) is not none {
-      fail Unreadable { message: "has a {name}, which isn't supported" }
-    }
-  }
+fn root_role(root: Element) -> Role {
+  if local_name(root.tag.name) != "svg" { fail Unreadable { message: "isn't inside an <svg>" } }
 
-  match written {
-    :in_css(text) => transforms.parse_css(text)
-      else fail Unreadable { message: "has a CSS transform that can't be read: `{text}`" }
-    :in_attribute(text) => transforms.parse(text) catch e {
-      fail Unreadable { message: "has a mistake in its transform: {e.message}" }
-    }
-  }
+  :group(Scope.of_root(root) else return :nothing)
+}
+
+// This is none for an element that has no outline, or paints nothing.
+fn Shape.of(element: Element, scope: Scope) -> Shape? {
+  outline = shapes.outline(element, scope.page)
+  colored = try scope.coloring_of(element)
+  if outline.is_empty() { return none }
+
+  strokes = outline.map(line => Stroke { points: line.points.map(p => scope.transform.apply(p)) })
+  fills_page = colored.line is none and is_page_cover(element, strokes[0], scope.page)
+  Shape { strokes, coloring: colored, is_clipped: scope.is_clipped, fills_page }
+}
+
+// Returns whether an element is a plain rectangle whose outline goes around the whole page.
+fn is_page_cover(element: Element, outline: Stroke, page: Page?) -> Bool {
+  shapes.is_square_cornered(element) and page is some(known) and known.is_covered_by(outline)
 }
