@@ -97,9 +97,13 @@ pub fn Bounds.distance_to(self, p: Point) -> F64 { distance(p, p.max(@low).min(@
 // The length of a picture's longer side, in pixels, once it has been scaled.
 pub const picture_size = 600.0
 
-pub table Unusable | message: Str {
+pub table Unusable | message: LogLine {
   no_strokes       | "the picture has no strokes"
   too_large        | "the picture's coordinates are too large to work with"
+}
+
+pub Unusable is Shown {
+  fn text(self) -> LogLine { @message }
 }
 
 // Centers a picture on the origin, and scales it to `picture_size`. Every later step works in these

@@ -2,16 +2,16 @@
 import cli
 import colors { Color }
 import io
-import scan
 import system
 import ./animation { Style }
 import ./chain { Fit }
 import ./fourier
 import ./geometry { Stroke }
 import ./hold { Hold }
+import ./input
 import ./painting { Painting }
 import ./palette
-import ./picture { Notice, Picture }
+import ./picture { Picture }
 import ./samples { Samples }
 import ./tour { Tour, Visit }
 
@@ -97,7 +97,8 @@ fn redraw(options: Options) -> u8 {
     }
   }
 
-  drawing = draw(read_picture(options), options)
+  found = read_picture(options) catch e { fail Failure { exit_code: bad_input, message: "{e}" } }
+  drawing = draw(found, options)
   write_animation(options.out?.path(), drawing.svg)
   _ = say(0, summary(drawing))
   if drawing.fit.missed == 0 { return 0 }
@@ -195,66 +196,33 @@ fn read_picture(options: Options) -> Picture {
   }
 
   // All that the parser has to mention is said, even if the picture is then refused.
-  claim after picture.parse(_) returned parsed { mention(parsed.notices) called }
-  claim after picture.parse(_) returned parsed {
-    if paints_a_guess(parsed, options) { mention([:unread_paint]) called }
-  }
+  claim after picture.parse(_) returned parsed { warn(parsed, options) called }
 
-  source = options.file?.path()
-  {
-    redirected = if source is none { io.open_stdin() } else { none }
-    if options.out is some(out) and is_picture(out.path(), source, redirected) {
-      fail Failure { exit_code: bad_input, message: "--out would overwrite the picture" }
-    }
-
-    input = if redirected is some(file) { file.reader() } else { io.reader_or_stdin(source) }
-
-    contents = input.read_all()
-    if contents is [0xff, 0xfe, ..] | [0xfe, 0xff, ..] {
-      fail Failure {
-        exit_code: bad_input,
-        message: "the picture is in UTF-16, so save it as UTF-8",
-      }
-    }
-
-    // A picture's shapes need only ASCII, so its titles and comments may be in an older encoding.
-    found = picture.parse(contents.utf8_lossy())
-    mention(found.notices)
-    if paints_a_guess(found, options) { mention([:unread_paint]) }
-    found.scaled()
-  } catch e {
-    message: Text = match e {
-      Failure(failure) => failure.message
-      io.Error(error) => "{error}"
-      scan.ParseError(error) => "{error}"
-      geometry.Unusable(reason) => reason.message
-    }
-
-    fail Failure { exit_code: bad_input, message }
-  }
+  contents = input.open(options.file?.path(), options.out?.path()).read_all()
+  found = picture.parse(input.decode(contents))
+  warn(found, options)
+  found.scaled()
 }
+
+// The picture's own notices come first. Whether its paint needs a warning depends on the options.
+fn warn(found: Picture, options: Options) {
+  spec notices = found.notices
+  claim say.calls.size == notices.size + if paints_a_guess(found, options) { 1 } else { 0 }
+  claim before say(_, message) {
+    message
+      == if say.calls.size < notices.size { notices[say.calls.size].message } else { unread_paint }
+  }
+
+  for notice in found.notices { _ = say(0, notice.message) }
+  if paints_a_guess(found, options) { _ = say(0, unread_paint) }
+}
+
+const unread_paint = "some paint can't be read, so check the colors"
 
 // Returns whether a color or a width that couldn't be read will be painted.
 fn paints_a_guess(found: Picture, options: Options) -> Bool {
   is_paper_guessed = options.paper is none and found.background?.is_guess is some(true)
   options.paint and (is_paper_guessed or found.colorings.any(each => each.has_guess()))
-}
-
-fn mention(notices: [Notice]) {
-  claim say.calls.size == notices.size
-  claim before say(_, message) { message == notices[say.calls.size].message }
-
-  for notice in notices { _ = say(0, notice.message) }
-}
-
-// The picture's file is either named, or redirected to standard input. A pipe doesn't say where its
-// text came from.
-fn is_picture(path: Path, named: Path?, redirected: io.File?) -> Bool {
-  if redirected is some(file) {
-    return io.stat(path) is some(stat) and stat.is_same_file(file.stat())
-  }
-
-  named is some(source) and io.is_same_file(source, path)
 }
 
 fn summary(drawing: Drawing) -> Text {

@@ -24,7 +24,6 @@ pub table Notice      | message: Str {
   skipped_rules       | "some style rules are ignored, so check the drawing"
   left_out_background | "left out a background rectangle"
   ignored_clips       | "clips and masks are ignored, so what they hide is drawn"
-  unread_paint        | "some paint can't be read, so check the colors"
 }
 
 pub fn parse(text: Str) -> Picture {
