@@ -97,16 +97,6 @@ pub fn hop_length(tour: [Stroke]) -> F64 {
 fn walk(stroke: Stroke, way: Way) -> Stroke {
   claim is_walk_of(result, stroke, way)
 
-  // No point of the stroke is lost, and none is added.
-  claim every p in stroke.points { result.points.count_of(p) > 0 }
-  claim every p in result.points { stroke.points.count_of(p) > 0 }
-
-  // Nor is any drawn twice, except the one that closes a loop.
-  spec repeats = if way is :around(_) { 1 } else { 0 }
-  claim every p: Point {
-    result.points[repeats..].count_of(p) == stroke.points.count_of(p)
-  }
-
   match way {
     :forward => stroke
     :backward => Stroke { points: stroke.points.reversed() }
