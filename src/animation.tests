@@ -8,8 +8,8 @@ import ./player { Film, rgb }
 import ./samples { Samples }
 import ./sketches { Sketch, stroke }
 
-fn filmed(tour: [Stroke], tolerance: F64 = 1.0) -> (Samples, Fit, Film) {
-  sampled = samples.sample(tour, tolerance)
+fn filmed(route: [Stroke], tolerance: F64 = 1.0) -> (Samples, Fit, Film) {
+  sampled = samples.sample(route, tolerance)
   fit = chain.through(sampled.points).fit(sampled.points, tolerance, 300)
   (sampled, fit, player.load(render(fit, sampled.runs, Style { loop_time: 1.5s, zoom: 8.0 })))
 }

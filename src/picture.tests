@@ -125,7 +125,7 @@ test "an icon's transparent frame is left out" {
     == [stroke([(2, 2), (9, 2), (9, 9)])]
 }
 
-test "a clip or a mask is mentioned just when it's on or around a shape that's drawn" {
+test "a clip or a mask is mentioned just when it's on or around a shape that shows" {
   name = each("clip-path", "mask", "mask-image")
   (value, clips) =
     each([("url(#c)", true), ("circle(1px)", true), ("NONE", false), ("initial", false)])

@@ -19,12 +19,12 @@ const finest_detail = 0.05
 pub data Run { first: Size, last: Size }
 
 // There's a run for each stroke. The number of points is a power of two. A straight line from one
-// sample to the next passes within `stray` of all that the tour has between them.
+// sample to the next passes within `stray` of all that the route has between them.
 pub data Samples { points: List<Point>, runs: List<Run>, stray: F64 }
 
-pub fn sample(tour: [Stroke], tolerance: F64, hold: Hold = no_hold) -> Samples {
+pub fn sample(route: [Stroke], tolerance: F64, hold: Hold = no_hold) -> Samples {
   // The pen is lifted for every hop, and only a lone loop has none.
-  claim lifts_for_hops(result, tour) or (tour is [only] and only.is_loop() and is_one_lap(result))
+  claim lifts_for_hops(result, route) or (route is [only] and only.is_loop() and is_one_lap(result))
 
   // Nothing is left to draw when the hold begins.
   claim ends_before(result, hold)
@@ -32,16 +32,16 @@ pub fn sample(tour: [Stroke], tolerance: F64, hold: Hold = no_hold) -> Samples {
   // No detail that the tolerance calls for is lost between two samples.
   claim result.stray <= tolerance or result.stray <= finest_detail
 
-  is_steady = hold.time == 0s and tour is [only] and only.is_loop() and is_smooth(only)
+  is_steady = hold.time == 0s and route is [only] and only.is_loop() and is_smooth(only)
 
   // Finer samples follow the same motion, so they only cost the circles that the detail needs. This
   // ends, since a step can't stray by more than half its length.
   var fineness = 1
   loop {
     samples = if is_steady {
-      steady_lap(tour[0], fineness)
+      steady_lap(route[0], fineness)
     } else {
-      sample_with_hops(tour, hold, fineness)
+      sample_with_hops(route, hold, fineness)
     }
 
     if samples.stray <= max(tolerance, finest_detail) { return samples }
@@ -76,21 +76,21 @@ fn is_smooth(line: Stroke) -> Bool {
   true
 }
 
-fn sample_with_hops(tour: [Stroke], hold: Hold, fineness: Int) -> Samples {
-  require tour.size > 0, fineness >= 1
+fn sample_with_hops(route: [Stroke], hold: Hold, fineness: Int) -> Samples {
+  require route.size > 0, fineness >= 1
 
-  claim lifts_for_hops(result, tour)
+  claim lifts_for_hops(result, route)
   claim ends_before(result, hold)
 
   var needs = List<Int>()
-  for i, stroke in tour {
+  for i, stroke in route {
     needs.push(steps_needed(stroke))
-    needs.push(steps_needed(hop_after(tour, i)))
+    needs.push(steps_needed(hop_after(route, i)))
   }
 
   steps = share_steps(needs, hold)
   var points = List<Point>(), runs = List<Run>(), stray = 0.0
-  for i, stroke in tour {
+  for i, stroke in route {
     invariant points.size == steps[..2 * i].sum() * fineness
     invariant every run in runs { run.last + steps[2 * i - 1] * fineness <= points.size }
 
@@ -99,7 +99,7 @@ fn sample_with_hops(tour: [Stroke], hold: Hold, fineness: Int) -> Samples {
     points.append(drawn)
     stray = max(stray, stroke_stray)
     runs.push(Run { first, last: points.size })
-    points.append(spread(hop_after(tour, i), steps[2 * i + 1] * fineness).0)
+    points.append(spread(hop_after(route, i), steps[2 * i + 1] * fineness).0)
   }
 
   spec (pen_up, total) = (steps[steps.size - 1], steps.sum())
@@ -113,10 +113,10 @@ fn sample_with_hops(tour: [Stroke], hold: Hold, fineness: Int) -> Samples {
 
 // The pen is down once for each stroke, over that stroke's samples and none of a hop's, and it's
 // lifted between one stroke and the next.
-spec fn lifts_for_hops(samples: Samples, tour: [Stroke]) -> Bool {
-  samples.runs.size == tour.size
-    and every i in 0..tour.size { is_run_of(samples.points, samples.runs[i], tour[i]) }
-    and every i in 1..tour.size { samples.runs[i - 1].last < samples.runs[i].first }
+spec fn lifts_for_hops(samples: Samples, route: [Stroke]) -> Bool {
+  samples.runs.size == route.size
+    and every i in 0..route.size { is_run_of(samples.points, samples.runs[i], route[i]) }
+    and every i in 1..route.size { samples.runs[i - 1].last < samples.runs[i].first }
 }
 
 pub spec fn ends_before(samples: Samples, hold: Hold) -> Bool {
@@ -141,8 +141,8 @@ spec fn is_run_of(points: [Point], run: Run, stroke: Stroke) -> Bool {
     and identical(points[run.last], stroke.end())
 }
 
-fn hop_after(tour: [Stroke], i: Size) -> Stroke {
-  Stroke { points: [tour[i].end(), tour[(i + 1) % tour.size].start()] }
+fn hop_after(route: [Stroke], i: Size) -> Stroke {
+  Stroke { points: [route[i].end(), route[(i + 1) % route.size].start()] }
 }
 
 // Each stroke and hop takes whole steps, so even the shortest stroke has a sample at each end.
@@ -164,6 +164,8 @@ fn share_steps(needs: [Int], hold: Hold) -> List<Int> {
     result[last] == needs[last] or hold.nearly_fills(result[last], result.sum())
   }
 
+  // With no hold, the last hop is stretched like the rest. The search below wouldn't stretch it,
+  // and would give even a lone dot `fewest_steps`, which only the measuring of a hold calls for.
   if hold.time == 0s { return stretch(needs, power_of_two_from(needs.sum())) }
 
   (drawing, last_hop) = (needs[..needs.size - 1], needs[needs.size - 1])

@@ -4,21 +4,21 @@ import ./sketches { Sketch, distance_from, is_within, stroke }
 const half_hold = Hold { time: 10s, loop_time: 20s }
 
 test "the pen is only down on its stroke, and covers all of it" (sketch: Sketch) {
-  tour = sketch.strokes()
-  expect_followed(tour, each(1.0, 0.1), each(no_hold, half_hold))
+  route = sketch.strokes()
+  expect_followed(route, each(1.0, 0.1), each(no_hold, half_hold))
 }
 
 // The points of a run are on its stroke, and the straight lines between them keep near it.
-fn expect_followed(tour: [Stroke], tolerance: F64, hold: Hold = no_hold) {
-  samples = sample(tour, tolerance, hold)
+fn expect_followed(route: [Stroke], tolerance: F64, hold: Hold = no_hold) {
+  samples = sample(route, tolerance, hold)
   closed = samples.points + [samples.points[0]]
-  expect samples.runs.size == tour.size and samples.stray <= tolerance
+  expect samples.runs.size == route.size and samples.stray <= tolerance
   for i, run in samples.runs {
     drawn = Stroke { points: closed[run.first..run.last + 1] }
-    expect drawn.points.all(p => distance_from(tour[i], p) < 1e-9)
-    expect tour[i].points.all(p => distance_from(drawn, p) <= tolerance)
-    expect is_within(drawn, tour[i], samples.stray + 1e-9)
-    expect is_within(tour[i], drawn, samples.stray + 1e-9)
+    expect drawn.points.all(p => distance_from(route[i], p) < 1e-9)
+    expect route[i].points.all(p => distance_from(drawn, p) <= tolerance)
+    expect is_within(drawn, route[i], samples.stray + 1e-9)
+    expect is_within(route[i], drawn, samples.stray + 1e-9)
   }
 }
 
@@ -44,14 +44,14 @@ test "a thorn on a loop that's taken at one speed isn't lost either" {
 }
 
 test "finer samples follow the same motion, and stop at a twentieth of a pixel" {
-  tour: List<Stroke> = [stroke([(0, 0), (30, 7), (0, 9)])]
-  (coarse, fine) = (sample(tour, 1.0).points, sample(tour, 0.05).points)
+  route: List<Stroke> = [stroke([(0, 0), (30, 7), (0, 9)])]
+  (coarse, fine) = (sample(route, 1.0).points, sample(route, 0.05).points)
   expect fine.size > coarse.size
   for i, p in coarse {
     expect sketches.is_near(p, fine[i * fine.size / coarse.size])
   }
 
-  expect sample(tour, 0.0).points == fine and sample(tour, 1000.0).points == coarse
+  expect sample(route, 0.0).points == fine and sample(route, 1000.0).points == coarse
 }
 
 test "the samples make a closed loop with no jolts" (sketch: Sketch) {
@@ -82,17 +82,18 @@ test "the last hop fills the hold, unless it needs longer" {
 type Percent = Int where 1 <= it <= 50
 
 test "the last stroke ends before the hold, and not long before" (sketch: Sketch, held: Percent) {
-  tour = sketch.strokes()
-  samples = sample(tour, each(1.0, 0.1), Hold { time: 1s * held, loop_time: 100s })
-  early = 1.0 - F64(held) / 100.0 - F64(samples.runs[tour.size - 1].last) / F64(samples.points.size)
+  route = sketch.strokes()
+  samples = sample(route, each(1.0, 0.1), Hold { time: 1s * held, loop_time: 100s })
+  early =
+    1.0 - F64(held) / 100.0 - F64(samples.runs[route.size - 1].last) / F64(samples.points.size)
 
   // With no hold, a hop's share of the loop goes by the time that it takes.
   var whole = 0.0
-  for i, line in tour {
-    whole += Pace(line).duration() + Pace(hop_after(tour, i)).duration()
+  for i, line in route {
+    whole += Pace(line).duration() + Pace(hop_after(route, i)).duration()
   }
 
-  last_hop = Pace(hop_after(tour, tour.size - 1)).duration()
+  last_hop = Pace(hop_after(route, route.size - 1)).duration()
   expect 0.0 < early <= 0.02 + if last_hop == 0.0 { 0.0 } else { last_hop / whole }
 }
 

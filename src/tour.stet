@@ -85,10 +85,10 @@ pub spec fn is_walk_of(drawn: Stroke, stroke: Stroke, way: Way) -> Bool {
 }
 
 // Returns the total length of the hops in a route that `join` gave.
-pub fn hop_length(tour: [Stroke]) -> F64 {
+pub fn hop_length(route: [Stroke]) -> F64 {
   var length = 0.0
-  for i, stroke in tour {
-    length += distance(stroke.end(), tour[(i + 1) % tour.size].start())
+  for i, stroke in route {
+    length += distance(stroke.end(), route[(i + 1) % route.size].start())
   }
 
   length

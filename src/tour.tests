@@ -50,9 +50,9 @@ test "two loops are joined at their nearest corners" {
 
 test "the planned hops are the ones that the pen makes" (sketch: Sketch) {
   strokes = sketch.strokes()
-  tour = join(strokes).route
+  route = join(strokes).route
   for i, visit in plan(strokes) {
-    expect (tour[i].start(), tour[i].end()) == (visit.start, visit.end)
+    expect (route[i].start(), route[i].end()) == (visit.start, visit.end)
   }
 }
 
