@@ -1,8 +1,11 @@
 // Splits sheets and styles into rules and declarations. No other module meets a comment.
 import html/css_syntax
 
-// `selectors` is the text before the rule's block.
-pub data Rule { selectors: Text, declarations: List<Declaration> }
+// `selectors` is the text before the block. The block is only read if it's asked for, since a rule
+// may be skipped for its selectors.
+pub type Rule { pub readonly selectors: Text, block: Text }
+
+pub fn Rule.declarations(self) -> List<Declaration> { parse_block(@block) }
 
 pub data Declaration { name: Text, value: Text, is_important: Bool }
 
@@ -33,7 +36,7 @@ pub fn parse_style(text: Str) -> List<Declaration> { parse_block(simplify(text))
 
 fn parse_rule(heading: Str, block: Str) -> Rule? {
   if css_syntax.find_outside(block, "\{") < block.size { return none }
-  Rule { selectors: replace_comments(heading, ""), declarations: parse_block(block) }
+  Rule { selectors: replace_comments(heading, ""), block }
 }
 
 fn parse_block(block: Str) -> List<Declaration> {

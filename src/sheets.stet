@@ -78,7 +78,7 @@ fn Sheet.add(edit self, rule: Rule) -> Bool {
     @entries.get_or_insert(key, []).push(entry)
   }
 
-  @blocks.push(rule.declarations)
+  @blocks.push(rule.declarations())
   true
 }
 
