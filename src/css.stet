@@ -3,7 +3,7 @@ import html/css_syntax
 
 // `selectors` is the text before the block. The block is only read if it's asked for, since a rule
 // may be skipped for its selectors.
-pub type Rule { pub readonly selectors: Text, block: Text }
+pub type Rule { pub readonly selectors: Text, block: Str }
 
 pub fn Rule.declarations(self) -> List<Declaration> { parse_block(@block) }
 
@@ -11,24 +11,22 @@ pub data Declaration { name: Text, value: Text, is_important: Bool }
 
 const statement_ends = ascii_set("\{;")
 
-// Returns a sheet's statements in order. One is none if it has no block, or has a rule inside it.
-pub fn parse_sheet(text: Str) -> List<Rule?> {
-  css = simplify(text)
-  var rules = List<Rule?>(), rest = skip_blank(css)
+// Visits a sheet's statements in order. One is none if it has no block, or has a rule inside it.
+pub fn for_each_rule(sheet: Str, visit: fn(Rule?)) {
+  css = simplify(sheet)
+  var rest = skip_blank(css)
   while not rest.is_empty() {
     // A rule such as @import has no block. A block that's left open ends with the sheet.
     end = css_syntax.find_outside(rest, if rest.starts_with("@") { statement_ends } else { "\{" })
     if rest.get(end) is some('{') {
       (block, after) = css_syntax.cut_outside(rest[end + 1..], "}")
-      rules.push(parse_rule(rest[..end], block))
+      visit(parse_rule(rest[..end], block))
       rest = skip_blank(after else "")
     } else {
-      rules.push(none)
+      visit(none)
       rest = skip_blank(rest[end..].trim_prefix(";"))
     }
   }
-
-  rules
 }
 
 // Reads a `style` attribute.

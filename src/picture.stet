@@ -1,4 +1,5 @@
 // Reads a picture's strokes and colors from an SVG document, or from bare path data.
+import html { Tag }
 import scan
 import ./coloring { Coat, Coloring }
 import ./elements { Element }
@@ -107,11 +108,15 @@ fn owners(drawn: [Shape]) -> List<Size> {
   found
 }
 
-// An element whose end tag is still to come. It has a scope if its children are drawn.
-data OpenElement { name: Text, marks: Set<Mark>, scope: Scope?, is_sheet: Bool }
+// An element whose end tag is still to come. It has a scope if its children are drawn. That's
+// boxed to keep the list compact, since a selector may search all of it for each element.
+data OpenElement { tag: read Tag, marks: Set<Mark>, scope: Box<Scope>? }
+
+// Returns whether what's in the element bears on the picture.
+fn OpenElement.is_read(self) -> Bool { @scope is not none or sheets.is_applied(@tag) }
 
 OpenElement is Ancestor {
-  fn has_mark(self, mark: Str) -> Bool { @marks.has(mark) }
+  fn has_all(self, marks: [Mark]) -> Bool { marks.all(mark => @marks.has(mark)) }
 }
 
 fn parse_document(text: Str) -> Picture {
@@ -131,7 +136,7 @@ fn parse_document(text: Str) -> Picture {
   var open = List<OpenElement>(), shown = List<Shape>()
   for span in spans {
     offset = span.offset
-    is_read = open.last().map(parent => parent.scope is not none or parent.is_sheet) else true
+    is_read = open.last()?.is_read() else true
     if is_read and span.token is :start(_) | :text and uses_entity(span.source, entities) {
       fail source.error_at(offset, "an XML entity can't be read, so write it out")
     }
@@ -144,25 +149,28 @@ fn parse_document(text: Str) -> Picture {
           fail source.error_at(offset, "<{tag.name}> {e.message}")
         }
 
-        var scope: Scope? = none
+        var scope: Box<Scope>? = none
         match take role {
-          :group(inner) => scope = inner
+          :group(inner) => scope = Box.of(inner)
           :shape(shape) => shown.push(shape)
           :nothing => {}
         }
 
-        if not tag.is_self_closing {
-          open.push(OpenElement { name: tag.name, marks, scope, is_sheet: sheets.is_applied(tag) })
-        }
+        if not tag.is_self_closing { open.push(OpenElement { tag, marks, scope }) }
       }
       :end(name) => {
-        if open.pop()?.name != some(name) { fail source.error_at(offset, "unexpected </{name}>") }
+        if open.pop()?.tag.name != some(name) {
+          fail source.error_at(offset, "unexpected </{name}>")
+        }
       }
       :text | :cdata | :other => {}
     }
   }
 
-  if open.last() is some(last) { fail source.error_at(text.size, "expected </{last.name}>") }
+  if open.last() is some(last) {
+    fail source.error_at(text.size, "expected </{last.tag.name}>")
+  }
+
   compose(shown, sheet.has_skipped_rules)
 }
 

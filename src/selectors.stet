@@ -67,7 +67,7 @@ pub fn Selector.specificity(self) -> (Int, Int, Int) {
 }
 
 // An element that's around the one in question.
-pub trait Ancestor { has_mark(self, mark: Str) -> Bool }
+pub trait Ancestor { has_all(self, marks: [Mark]) -> Bool }
 
 // The element has these marks, and its ancestors go from the root down to its parent.
 pub fn Selector.selects<T: Ancestor>(self, marks: Set<Mark>, ancestors: [T]) -> Bool {
@@ -93,7 +93,7 @@ fn ends_with<T: Ancestor>(ancestors: [T], run: [Compound]) -> Bool {
   if run.size > ancestors.size { return false }
 
   for i, ancestor in ancestors.last_items(run.size) {
-    if not run[i].all(mark => ancestor.has_mark(mark)) { return false }
+    if not ancestor.has_all(run[i]) { return false }
   }
 
   true

@@ -19,9 +19,11 @@ data Entry { selector: Selector, specificity: (Int, Int, Int), block: Size }
 
 pub fn gather(spans: [Span]) -> Sheet {
   var sheet = Sheet { has_skipped_rules: spans.any(is_skipped_sheet) }
-  for statement in style_texts(spans).flat_map(css.parse_sheet) {
-    is_added = statement is some(rule) and sheet.add(rule)
-    if not is_added { sheet.has_skipped_rules = true }
+  for text in style_texts(spans) {
+    css.for_each_rule(text, statement => {
+      is_added = statement is some(rule) and sheet.add(rule)
+      if not is_added { sheet.has_skipped_rules = true }
+    })
   }
 
   sheet
@@ -85,7 +87,6 @@ fn Sheet.add(edit self, rule: Rule) -> Bool {
 // Returns an element's marks. Its name is passed as it's written, since case matters to a selector.
 pub fn marks(written_name: Str, tag: Tag) -> Set<Mark> {
   var found = Set<Mark>()
-  found.add("*")
   found.add(local_name(written_name))
   if tag.get("id") is some(id) { found.add("#{id}") }
   for class in (tag.get("class") else "").words() { found.add(".{class}") }
@@ -99,8 +100,9 @@ pub fn Sheet.declarations_for<T: Ancestor>(
   ancestors: [T],
 ) -> List<Declaration> {
   var matches = List<((Int, Int, Int), Size)>()
-  for mark in own {
-    for entry in @entries.get(mark) else continue {
+  keys = own.keys() + ["*"]
+  for key in keys {
+    for entry in @entries.get(key) else continue {
       if entry.selector.selects(own, ancestors) { matches.push((entry.specificity, entry.block)) }
     }
   }
